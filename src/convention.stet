@@ -1,0 +1,44 @@
+// A convention is one answer to each of four questions about how an invoice is worked out.
+
+// Do unit prices include tax? If they do, either the tax or the net is worked out and rounded, and
+// the other is what's left.
+pub table Prices  | label: Str {
+  net             | "net"
+  gross_tax_first | "gross/tax-first"
+  gross_net_first | "gross/net-first"
+}
+
+// Where is an amount first rounded: the discounted unit price, the line's discount, the line, or
+// only the totals?
+pub type AmountsBy = unit | discount | line | total
+
+// Where is tax rounded? With `display`, it's rounded to be printed but is added up unrounded, as in
+// a spreadsheet.
+pub type TaxBy = unit | line | rate | invoice | display
+
+// Which way are amounts rounded? With `tax_down`, tax is rounded down and all else half up.
+pub table Rounding | label: Str {
+  half_up          | "half-up"
+  half_even        | "half-even"
+  down             | "down"
+  up               | "up"
+  tax_down         | "tax-down"
+}
+
+pub data Convention { prices: Prices, amounts_by: AmountsBy, tax_by: TaxBy, rounding: Rounding }
+
+pub fn all() -> List<Convention> {
+  claim every convention: Convention { result.has(convention) }
+
+  Prices.all.flat_map(prices => AmountsBy.all.flat_map(amounts_by => all_with(prices, amounts_by)))
+}
+
+fn all_with(prices: Prices, amounts_by: AmountsBy) -> List<Convention> {
+  TaxBy.all.flat_map(tax_by => {
+    Rounding.all.map(rounding => Convention { prices, amounts_by, tax_by, rounding })
+  })
+}
+
+test "there are 300 conventions, and none is repeated" {
+  expect all().size == 300 and Set.of(all()).size == 300
+}

@@ -1,0 +1,49 @@
+// An invoice, as the bookkeeper supplies it.
+
+// The range leaves room to subtract any amount from any other.
+pub type Money = Decimal(2) where -1_000_000_000_000_000 < it < 1_000_000_000_000_000
+
+pub type Percent = Decimal(6) where 0 <= it
+pub type DiscountPercent = Decimal(6) where 0 <= it <= 100
+
+// A quantity or a unit price. It stays as text, so that Python gets all of its decimal places.
+pub type Number = Text where is_number(it)
+
+fn is_number(text: Str) -> Bool {
+  (whole, fraction) = text.trim_prefix("-").cut('.')
+  is_digits(whole) and (fraction is none or (fraction is some(digits) and is_digits(digits)))
+}
+
+fn is_digits(text: Str) -> Bool {
+  not text.is_empty() and text.bytes.all(byte => byte.is_digit())
+}
+
+pub data Line {
+  quantity: Number,
+  unit_price: Number,
+  tax_rate: Percent,
+  discount_percent: DiscountPercent = 0,
+  fixed_discount: Money = 0,  // This comes off the whole line.
+}
+
+// All that an invoice's amounts are worked out from.
+pub data Terms { lines: List<Line>, discount_percent: DiscountPercent = 0 }
+
+// A part of an invoice. `line` holds an index into the lines, `subtotal` is the lines together
+// before the invoice's own discount, and `rate` is the summary for one tax rate.
+pub type Part = line(Size) | subtotal | discount | rate(Percent) | total
+pub type Figure = discount | net | tax | gross
+
+// One amount in an invoice's working, such as the second line's tax.
+pub data Step { part: Part, figure: Figure }
+
+// `row` is where the amount is in the bookkeeper's spreadsheet.
+pub data Printed { step: Step, amount: Money, row: Size }
+
+// With nothing printed, every convention would match.
+pub data Invoice { number: Text, terms: Terms, printed: List<Printed> } where printed.size > 0
+
+test "a number is plain digits, with an optional sign and fraction" {
+  expect is_number(each("0", "-3", "0.0000166667", "007.50"))
+  expect not is_number(each("", "-", "--1", "1.", ".5", "1.2.3", "1,5", "1e3", "1_0", "NaN", "٣"))
+}
