@@ -1,0 +1,103 @@
+// These tests call the real Python. Their answers were worked out by hand.
+import ./invoice { Figure, Line, Part }
+
+const plain = Convention { prices: :net, amounts_by: :line, tax_by: :line, rounding: :half_up }
+
+fn amounts(terms: Terms, part: Part, figures: [Figure], how: Convention) -> Text {
+  steps = figures.map(figure => Step { part, figure })
+  Arithmetic.recompute(terms, steps, [how])[0].map(amount => "{amount}").join(" ")
+}
+
+fn totals(lines: [Line], how: Convention) -> Text {
+  amounts(Terms { lines }, :total, [:net, :tax, :gross], how)
+}
+
+test "amounts are rounded by unit, by discount, by line or only in total" {
+  // Each line is 10.05 less 10%, or 9.045.
+  line = Line { quantity: "3", unit_price: "3.35", tax_rate: 0, discount_percent: 10 }
+  terms = Terms { lines: [line, line] }
+  (amounts_by, first_line, total) = each(
+    (convention.AmountsBy.unit, "0.99 9.06", "18.12"),
+    (convention.AmountsBy.discount, "1.01 9.04", "18.08"),
+    (convention.AmountsBy.line, "1.00 9.05", "18.10"),
+    (convention.AmountsBy.total, "1.01 9.05", "18.09"),
+  )
+  how = Convention { ..plain, amounts_by }
+  expect amounts(terms, :line(0), [:discount, :net], how) == first_line
+  expect amounts(terms, :total, [:net], how) == total
+}
+
+test "tax is rounded by unit, by line, by rate or by invoice" {
+  // The exact taxes are 0.426, 0.426 and 0.1035.
+  standard = Line { quantity: "3", unit_price: "0.71", tax_rate: 20 }
+  lines = [standard, standard, Line { quantity: "1", unit_price: "2.07", tax_rate: 5 }]
+  expect totals(lines, Convention { ..plain, tax_by: :unit }) == "6.33 0.94 7.27"
+  expect totals(lines, Convention { ..plain, tax_by: :line }) == "6.33 0.96 7.29"
+  expect totals(lines, Convention { ..plain, tax_by: :rate }) == "6.33 0.95 7.28"
+  expect totals(lines, Convention { ..plain, tax_by: :invoice }) == "6.33 0.96 7.29"
+}
+
+test "a spreadsheet's totals needn't add up" {
+  lines = [Line { quantity: "1", unit_price: "10.024", tax_rate: 10 }]
+  how = Convention { ..plain, amounts_by: :total, tax_by: :display }
+  expect totals(lines, how) == "10.02 1.00 11.03"
+}
+
+test "each way of rounding treats a credit as it does a charge" {
+  (quantity, sign) = each(("1", ""), ("-1", "-"))
+  lines = [Line { quantity, unit_price: "1.245", tax_rate: 10 }]
+  (rounding, net, tax) = each(
+    (convention.Rounding.half_up, "1.25", "0.13"),
+    (convention.Rounding.half_even, "1.24", "0.12"),
+    (convention.Rounding.down, "1.24", "0.12"),
+    (convention.Rounding.up, "1.25", "0.13"),
+    (convention.Rounding.tax_down, "1.25", "0.12"),
+  )
+  expect amounts(Terms { lines }, :total, [:net, :tax], Convention { ..plain, rounding })
+    == "{sign}{net} {sign}{tax}"
+}
+
+test "a price that includes tax is split with the tax or the net first" {
+  lines = [Line { quantity: "1", unit_price: "9.99", tax_rate: 20 }]  // 8.325 and 1.665
+  expect totals(lines, Convention { ..plain, prices: :gross_tax_first }) == "8.32 1.67 9.99"
+  expect totals(lines, Convention { ..plain, prices: :gross_net_first }) == "8.33 1.66 9.99"
+}
+
+test "taxes with endless digits add up to an exact tie" {
+  // The taxes are a sixth and a third of a cent above 1.00 each.
+  lines = [
+    Line { quantity: "1", unit_price: "6.01", tax_rate: 20 },
+    Line { quantity: "1", unit_price: "3.01", tax_rate: 50 },
+  ]
+  how = Convention { ..plain, prices: :gross_tax_first, tax_by: :invoice }
+  expect totals(lines, how) == "7.01 2.01 9.02"
+  expect totals(lines, Convention { ..how, rounding: :half_even }) == "7.02 2.00 9.02"
+}
+
+test "a digit far beyond the cents still counts" {
+  lines = [Line { quantity: "1", unit_price: "1.004{"9".repeat(100)}", tax_rate: 0 }]
+  expect totals(lines, plain) == "1.00 0.00 1.00"
+}
+
+test "an invoice's discount comes off each rate, and a fixed one off its line" {
+  lines = [
+    Line { quantity: "1", unit_price: "12.10", tax_rate: 20, fixed_discount: 2 },
+    Line { quantity: "1", unit_price: "20.10", tax_rate: 5 },
+  ]
+  terms = Terms { lines, discount_percent: 5 }
+  expect amounts(terms, :subtotal, [:net], plain) == "30.20"
+  expect amounts(terms, :discount, [:discount], plain) == "1.52"
+  expect amounts(terms, :rate(20), [:net, :tax], plain) == "9.59 1.92"
+  expect amounts(terms, :total, [:net, :tax, :gross], plain) == "28.68 2.88 31.56"
+}
+
+test "a rate that no line has comes to nothing" {
+  terms = Terms { lines: [Line { quantity: "1", unit_price: "5", tax_rate: 20 }] }
+  expect amounts(terms, :rate(7), [:net, :tax], each(convention.all())) == "0.00 0.00"
+}
+
+test "an amount beyond Money's range is refused" {
+  line = Line { quantity: "1", unit_price: "999999999999999.99", tax_rate: 0 }
+  expect totals([line], plain) == "999999999999999.99 0.00 999999999999999.99"
+  expect totals([line, Line { ..line, unit_price: "0.01" }], plain) fails TooLarge {}
+}
