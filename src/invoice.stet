@@ -1,7 +1,9 @@
 // An invoice, as the bookkeeper supplies it.
 
+pub type Cents = Decimal(2)
+
 // The range leaves room to subtract any amount from any other.
-pub type Money = Decimal(2) where -1_000_000_000_000_000 < it < 1_000_000_000_000_000
+pub type Money = Cents where -1_000_000_000_000_000 < it < 1_000_000_000_000_000
 
 pub type Percent = Decimal(6) where 0 <= it
 pub type DiscountPercent = Decimal(6) where 0 <= it <= 100

@@ -1,0 +1,23 @@
+// Invoices that several modules' tests use.
+import ./convention { Convention }
+import ./invoice { Figure, Invoice, Line, Money, Part, Printed, Step, Terms }
+
+pub const by_line = Convention {
+  prices: :net,
+  amounts_by: :line,
+  tax_by: :line,
+  rounding: :half_up,
+}
+
+pub const by_rate = Convention { ..by_line, tax_by: :rate }
+
+// Two lines of 2.13 at 20%. The tax is 0.84 by unit, 0.86 by line and 0.85 by rate.
+pub fn bolts(number: Str, amounts: [(Part, Figure, Money)]) -> Invoice {
+  line = Line { quantity: "3", unit_price: "0.71", tax_rate: 20 }
+  var printed = List<Printed>()
+  for row, (part, figure, amount) in amounts {
+    printed.push(Printed { step: Step { part, figure }, amount, row })
+  }
+
+  Invoice { number, terms: Terms { lines: [line, line] }, printed }
+}
