@@ -5,8 +5,9 @@ pub type Cents = Decimal(2)
 // The range leaves room to subtract any amount from any other.
 pub type Money = Cents where -1_000_000_000_000_000 < it < 1_000_000_000_000_000
 
-pub type Percent = Decimal(6) where 0 <= it
-pub type DiscountPercent = Decimal(6) where 0 <= it <= 100
+pub type SixPlaces = Decimal(6)
+pub type Percent = SixPlaces where 0 <= it
+pub type DiscountPercent = SixPlaces where 0 <= it <= 100
 
 // A quantity or a unit price. It stays as text, so that Python gets all of its decimal places.
 pub type Number = Text where is_number(it)

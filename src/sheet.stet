@@ -1,0 +1,92 @@
+// Reads the rows of the bookkeeper's spreadsheet, and the cells in them.
+import csv
+import unicode
+import ./invoice { DiscountPercent, Money, Number, Percent }
+
+pub type Column =
+  | supplier
+  | invoice
+  | kind
+  | quantity
+  | unit_price
+  | discount_percent
+  | discount_amount
+  | tax_rate
+  | net
+  | tax
+  | gross
+
+// Any other heading is refused, since a misspelled `gross` would leave those amounts unchecked.
+const ignored_headings: List<Text> = ["date", "description", "note"]
+
+// `row` is the number that a spreadsheet shows beside the row.
+pub data Mistake { row: Size, message: Text }
+
+// `cells` has only those that aren't blank.
+pub data Row { number: Size, cells: Map<Column, Text> }
+
+// Returns the rows that have something in a column that's read.
+pub fn rows(text: Str) -> List<Row> {
+  var reader = csv.named_reader(text, ',')
+  reader.rename_columns(name => name.trim().lower_ascii().replace(" ", "_"))
+  for name in reader.names {
+    if name != "" and Column.from_name(name) is none and not ignored_headings.has(name) {
+      known = Column.all.map(column => Text(column.name)) + ignored_headings
+      fail Mistake {
+        row: reader.row_number,
+        message: "the heading \"{name}\" isn't one of {known.join(", ")}",
+      }
+    }
+  }
+
+  var found = List<Row>()
+  while reader.next() {
+    var row = Row { number: reader.row_number, cells: Map() }
+    for index, name in reader.names {
+      cell = unicode.trim(reader.row[index])
+      if cell.is_empty() { continue }
+      if name == "" {
+        fail row.mistake("\"{cell}\" is in a column with no heading")
+      }
+
+      if Column.from_name(name) is some(column) { row.cells[column] = cell }
+    }
+
+    if not row.cells.is_empty() { found.push(row) }
+  }
+
+  found
+}
+
+pub fn Row.mistake(self, take message: Text) -> Mistake { Mistake { row: @number, message } }
+
+pub fn Row.missing(self, column: Column) -> Mistake { @mistake("{column.name} is missing") }
+
+// Returns none if the cell is blank, and fails if `parse` refuses it.
+fn Row.parsed<T: Owned>(self, column: Column, wanted: Str, parse: fn(Str) -> T?) -> T? {
+  cell = try @cells.get(column)
+  value = parse(cell) else fail @mistake("{column.name} is \"{cell}\", but has to be {wanted}")
+  value
+}
+
+pub fn Row.number_in(self, column: Column) -> Number? {
+  @parsed(column, "a number such as 3 or -0.125", cell => Number.of(Text(cell)))
+}
+
+pub fn Row.money_in(self, column: Column) -> Money? {
+  wanted = "whole cents, such as 1234.50, with up to 15 digits before the point"
+  @parsed(column, wanted, cell => Money.of(try invoice.Cents.read(try Number.of(Text(cell)))))
+}
+
+fn parse_percent(cell: Str) -> Percent? {
+  Percent.of(try invoice.SixPlaces.read(try Number.of(Text(cell.trim_suffix("%").trim()))))
+}
+
+pub fn Row.tax_rate(self) -> Percent? {
+  @parsed(:tax_rate, "a percentage such as 20 or 7.7%, with up to 6 decimal places", parse_percent)
+}
+
+pub fn Row.discount_percent(self) -> DiscountPercent? {
+  wanted = "a percentage from 0 to 100, with up to 6 decimal places"
+  @parsed(:discount_percent, wanted, cell => DiscountPercent.of(try parse_percent(cell)))
+}
