@@ -1,0 +1,91 @@
+import ./sheet { Mistake }
+
+const headings = "supplier,invoice,kind,quantity,unit_price,discount_percent,discount_amount,tax_rate,net,tax,gross"
+const a_line = "Acme,1,line,1,5,,,20,,,"
+const a_total = "Acme,1,total,,,,,,,,6"
+
+fn read_rows(rows: [Str]) -> List<Supplier> { read("{headings}\n{rows.join("\n")}") }
+
+const every_kind: List<Text> = [
+  "Acme,1,line,3,0.335,10,0.10,20,0.90,0.18,1.08",
+  "Acme,1,Line,-1,2,,0.50,5,,,",
+  "Acme,1,subtotal,,,,,,1,,",
+  "Acme,1,discount,,,5%,2,,,,",
+  "Acme,1,rate,,,,,20,3,4,",
+  "Acme,1,total,,,,,,5,6,7",
+]
+
+test "every kind of row gives its terms and its printed amounts" {
+  found = read_rows(every_kind.map(row => row[..]))[0].invoices[0]
+  expect found.terms == Terms {
+    lines: [
+      Line { quantity: "3", unit_price: "0.335", tax_rate: 20, discount_percent: 10 },
+      Line { quantity: "-1", unit_price: "2", tax_rate: 5, fixed_discount: 0.50 },
+    ],
+    discount_percent: 5,
+  }
+
+  expect found.printed.map(cell => (cell.row, cell.step.part, cell.step.figure, cell.amount)) == [
+    (2, :line(0), :discount, 0.10),
+    (2, :line(0), :net, 0.90),
+    (2, :line(0), :tax, 0.18),
+    (2, :line(0), :gross, 1.08),
+    (4, :subtotal, :net, 1),
+    (5, :discount, :discount, 2),
+    (6, :rate(20), :net, 3),
+    (6, :rate(20), :tax, 4),
+    (7, :total, :net, 5),
+    (7, :total, :tax, 6),
+    (7, :total, :gross, 7),
+  ]
+}
+
+test "rows are gathered by supplier and number, wherever they are" {
+  suppliers = read_rows([
+    a_total,
+    "Bolt,1,line,1,5,,,20,,,",
+    "ACME,2,line,1,5,,,20,,,",
+    "Bolt,1,total,,,,,,,,6",
+    "acme,2,total,,,,,,,,6",
+    a_line,
+  ])
+  expect suppliers.map(supplier => "{supplier.name} {supplier.invoices.size}")
+    == ["Acme 2", "Bolt 1"]
+}
+
+table Flaw        | row: Str                    | message: Str {
+  no_supplier     | ",1,line,1,5,,,20,,,"       | "supplier is missing"
+  no_number       | "Acme,,line,1,5,,,20,,,"    | "invoice is missing"
+  no_kind         | "Acme,1,,1,5,,,20,,,"       | "kind is missing"
+  odd_kind        | "Acme,1,sum,,,,,,,,6"       | "kind is \"sum\""
+  no_quantity     | "Acme,1,line,,5,,,20,,,"    | "quantity is missing"
+  no_price        | "Acme,1,line,1,,,,20,,,"    | "unit_price is missing"
+  no_rate         | "Acme,1,line,1,5,,,,,,"     | "tax_rate is missing"
+  no_summary_rate | "Acme,1,rate,,,,,,5,1,"     | "tax_rate is missing"
+  fixed_discount  | "Acme,1,discount,,,,1,,,,"  | "discount_percent is missing"
+  unused_cell     | "Acme,1,subtotal,,,5,,,5,," | "a subtotal row can't have discount_percent"
+  second_total    | "Acme,1,total,,,,,,,,6"     | "this invoice already has this total row"
+  no_lines        | "Acme,2,total,,,,,,,,6"     | "invoice 2 has no lines"
+  no_total        | "Acme,2,line,1,5,,,20,5,,"  | "invoice 2 has no total row"
+}
+
+test "a row that's incomplete or contradictory is refused" {
+  flaw = each(Flaw.all)
+  _ = read_rows([a_line, a_total, flaw.row]) catch Mistake(mistake) {
+    expect mistake.row == 4 and mistake.message.starts_with(flaw.message)
+    return
+  }
+
+  panic("the row was accepted")
+}
+
+test "an invoice with nothing to check is refused" {
+  expect read_rows([a_line, "Acme,1,total,,,,,,,,"]) fails Mistake { row: 2, .. }
+}
+
+test "damaged input is read or refused, without a panic" (position: u16, new_byte: Ascii?) {
+  var input = copy "{headings}\n{every_kind.join("\n")}".bytes
+  index = Int(position) % input.size
+  if new_byte is some(byte) { input[index] = byte } else { input.truncate(index) }
+  _ = read(input.utf8_lossy()) catch _ { return }
+}
