@@ -27,6 +27,17 @@ pub table Rounding | label: Str {
 
 pub data Convention { prices: Prices, amounts_by: AmountsBy, tax_by: TaxBy, rounding: Rounding }
 
+// Returns how many of the four choices differ.
+pub fn Convention.distance(self, other: Convention) -> Int {
+  agreements = [
+    @prices == other.prices,
+    @amounts_by == other.amounts_by,
+    @tax_by == other.tax_by,
+    @rounding == other.rounding,
+  ]
+  agreements.count(agrees => not agrees)
+}
+
 pub fn all() -> List<Convention> {
   claim every convention: Convention { result.has(convention) }
 
