@@ -81,5 +81,3 @@ pub fn judge(trials: [Trial]) -> Verdict {
   reasons = trials.map(trial => reason_to_flag(trial, likely))
   Verdict { likely, reasons }
 }
-
-pub fn Verdict.flag_count(self) -> Int { @reasons.count(reason => reason is not none) }
