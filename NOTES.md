@@ -13,3 +13,16 @@
 5. The step that's named for a flagged invoice is the first one that differs.
 6. The arithmetic is exact. Nothing is rounded except where the convention says so.
 7. Nothing that I typed is skipped or guessed at. A file that can't be read in full is refused, with the reason.
+
+## Other rules
+- Supplier names and invoice numbers are compared without case or surrounding spaces, and are shown as first typed. An invoice's rows needn't be together.
+- A file is refused for an unknown heading, a cell that its row has no use for, a repeated subtotal, discount, rate or total row (so also an invoice that's entered twice), or having no invoices.
+- Printed amounts and fixed discounts are whole cents. They and the computed amounts have up to 15 digits before the point. Percentages have up to 6 decimal places, and quantities and prices any number.
+- A credit is rounded as the same charge would be: `down` is toward zero, and `up` and `half-up` are away from it.
+- A discount off the whole invoice is worked out for each tax rate, and is then rounded and taxed as a negative line. If a supplier spreads it over the lines, enter it on each line.
+- A line's fixed discount comes off after the line is rounded. With tax by unit, it's taxed as one negative unit.
+- With tax by rate, each rate's amount is rounded before it's taxed. With tax by rate or by invoice, a line's printed tax is that of the line alone, so the lines needn't add up to the total.
+- A summary row for a rate that no line has is expected to be zero.
+- The working goes through the lines, the subtotal, the discount, the rates and the total. Within a row it's the discount, the figure that the prices give, the figure that's rounded, and then the remaining one.
+- A flagged invoice is compared with the likely convention that gets furthest before it diverges, or among those the one whose differences come to least. If none is likely, all are considered.
+- A supplier with no invoice that's explained has no likely convention.
