@@ -27,6 +27,11 @@ pub table Rounding | label: Str {
 
 pub data Convention { prices: Prices, amounts_by: AmountsBy, tax_by: TaxBy, rounding: Rounding }
 
+// This settles ties, so keep each question's choices in the order that README.md gives them.
+pub fn Convention.sort_key(self) -> (Int, Int, Int, Int) {
+  (Int(@prices), Int(@amounts_by), Int(@tax_by), Int(@rounding))
+}
+
 // Returns how many of the four choices differ.
 pub fn Convention.distance(self, other: Convention) -> Int {
   agreements = [

@@ -40,16 +40,23 @@ pub fn gather(trial: Trial, likely: [Convention]) -> Evidence {
     if is_candidate(trial, likely, other)
         and progress(trial, other) == progress(trial, result.compared_with)
         and trial.differences(other).size == result.differences.size
-        and lines_show(trial.invoice, other.prices) {
-      lines_show(trial.invoice, result.compared_with.prices)
+        and shown_prices(trial.invoice).has(other.prices) {
+      shown_prices(trial.invoice).has(result.compared_with.prices)
     }
   }
 
+  shown = shown_prices(trial.invoice)
   candidates = if likely.is_empty() { convention.all() } else { copy likely }
   compared_with = candidates
       .filter(how => not trial.matches(how))
-      .max_by(how => closeness(trial, how))
+      .min_by(how => rank(trial, shown, how))
     else panic("a flagged invoice differs from one of the candidates")
+  prove every other: Convention {
+    if is_candidate(trial, likely, other) {
+      rank(trial, shown, compared_with) <= rank(trial, shown, other)
+    }
+  }
+
   Evidence {
     compared_with,
     differences: trial.differences(compared_with),
@@ -57,11 +64,26 @@ pub fn gather(trial: Trial, likely: [Convention]) -> Evidence {
   }
 }
 
-// A convention is closer if it reproduces more amounts before it diverges, or else if its
-// differences come to less.
-fn closeness(trial: Trial, how: Convention) -> (Int, i128) {
+// The candidate with the lowest rank is chosen. Each field only settles ties in those above it.
+type Rank {
+  unreached: Int,  // the amounts from where it diverges to the end
+  wrong_amounts: Int,
+  lacks_shown_prices: Bool,
+  cents_off: i128,  // This comes late, since a wrong convention can absorb part of a real mistake.
+  order: (Int, Int, Int, Int),
+}
+
+Rank is Ordered
+
+fn rank(trial: Trial, shown: [Prices], how: Convention) -> Rank {
   differences = trial.differences(how)
-  (progress(trial, how), -differences.sum(difference => i128(difference.excess().abs().units)))
+  Rank {
+    unreached: trial.invoice.printed.size - progress(trial, how),
+    wrong_amounts: differences.size,
+    lacks_shown_prices: not shown.has(how.prices),
+    cents_off: differences.sum(difference => i128(difference.excess().abs().units)),
+    order: how.sort_key(),
+  }
 }
 
 // Returns how many amounts this convention reproduces before it diverges.
@@ -73,12 +95,11 @@ fn progress(trial: Trial, how: Convention) -> Int {
 }
 
 // If the lines print both a net and a gross, or neither, they don't show any kind of prices.
-fn lines_show(entry: Invoice, prices: Prices) -> Bool {
-  has_net = some_line_prints(entry, :net)
-  has_gross = some_line_prints(entry, :gross)
-  match prices {
-    :net => has_net and not has_gross
-    :gross_tax_first | :gross_net_first => has_gross and not has_net
+fn shown_prices(entry: Invoice) -> List<Prices> {
+  match (some_line_prints(entry, :net), some_line_prints(entry, :gross)) {
+    (true, false) => [:net]
+    (false, true) => [:gross_tax_first, :gross_net_first]
+    else => []
   }
 }
 
