@@ -1,18 +1,17 @@
 # Notes
 
 ## Open questions about the spec
-- **Which conventions?** The spec names rounding by unit, by line and by tax rate as examples. README.md lists the ones that are tried. Cash rounding (to 0.05), tax on tax and currencies without cents aren't among them, so such invoices come out as unexplained.
-- **What breaks a convention when several tie?** Tied conventions may match different invoices. An invoice passes only if all of them match it, and is otherwise flagged.
-- **Is an invoice harmless if some other convention explains it?** It's still flagged, with its differences, since a change of convention can be worth much more than a cent.
+None.
 
 ## Rules that must always hold
 1. A convention matches an invoice only if it reproduces every printed amount to the cent.
 2. A supplier's likely conventions are those that match the most of its invoices. If several tie, all are listed.
 3. An invoice that no convention explains is always flagged.
-4. An invoice that breaks its supplier's likely convention is flagged, and one that follows it isn't.
+4. An invoice that breaks its supplier's likely convention is flagged, even if an unlikely one explains it. So is one that tied conventions disagree about. One that follows every likely convention isn't.
 5. The step that's named for a flagged invoice is the first one that differs.
 6. The arithmetic is exact. Nothing is rounded except where the convention says so.
 7. Nothing that I typed is skipped or guessed at. A file that can't be read in full is refused, with the reason.
+8. A flagged invoice is never shown more wrong amounts than another candidate that gets as far would show.
 
 ## Other rules
 - Supplier names and invoice numbers are compared without case or surrounding spaces, and are shown as first typed. An invoice's rows needn't be together.
@@ -24,5 +23,5 @@
 - With tax by rate, each rate's amount is rounded before it's taxed. With tax by rate or by invoice, a line's printed tax is that of the line alone, so the lines needn't add up to the total.
 - A summary row for a rate that no line has is expected to be zero.
 - The working goes through the lines, the subtotal, the discount, the rates and the total. Within a row it's the discount, the figure that the prices give, the figure that's rounded, and then the remaining one.
-- A flagged invoice is compared with the likely convention that gets furthest before it diverges, or among those the one whose differences come to least. If none is likely, all are considered.
+- How far a convention gets is the number of printed amounts that it reproduces before it diverges.
 - A supplier with no invoice that's explained has no likely convention.

@@ -31,6 +31,8 @@ A convention is one choice from each of these:
 | tax by | Tax is rounded for each `unit`, `line` or `rate`, once for the `invoice`, or only for `display`, as in a spreadsheet, whose net and tax needn't add up to its gross. |
 | rounding | `half-up`, `half-even`, `down`, `up`, or `tax-down`, where all but tax is half up. |
 
+Cash rounding (to 0.05), tax on tax and currencies without cents aren't tried, so expect such invoices to come out as unexplained.
+
 ## The report
 A supplier's likely conventions are those that match the most of its invoices. All that tie are listed, and a row of the table stands for every combination of its cells. An invoice is flagged as:
 
@@ -40,6 +42,16 @@ A supplier's likely conventions are those that match the most of its invoices. A
 
 Each flag gives the step where the invoice diverges, and every amount that differs, with its row in your spreadsheet. A supplier with one or two invoices is thin evidence, since a small mistake can look like a convention.
 
+**The expected amounts are a best guess unless exactly one convention is likely,** so check them before you quote them to a supplier. For example, a net of 50.00 for 6 at 10.00 and 20% may be a wrong quantity, or a price that includes tax. If the guess is wrong, a correct line can be blamed.
+
+The candidates for a flagged invoice are the likely conventions that don't reproduce it, or all 300 if none is likely. It's compared with the one that:
+
+1. gets furthest before it diverges;
+2. then has the fewest differing amounts;
+3. then has the prices that the lines show: `net` if some line prints a net and none a gross, or either gross kind in the reverse case (otherwise no preference);
+4. then has the smallest sum of differences, ignoring signs;
+5. then comes first in the table of conventions above, taking prices, amounts by, tax by and rounding in turn.
+
 ## What's proved
 Given the amounts that Python computes, and the invoices as they were read:
 
@@ -47,11 +59,12 @@ Given the amounts that Python computes, and the invoices as they were read:
 - A supplier's likely conventions are exactly those that match the most of its invoices, and at least one.
 - An invoice is judged unexplained exactly when no convention matches it. Any other passes exactly when all of the likely conventions match it.
 - A flagged invoice's differences are all of the amounts that differ, and the first is the earliest in the order of the working. That order itself is only tested.
+- No candidate gets further than the one that a flagged invoice is compared with, and none that gets as far would show fewer wrong amounts. If one that ties on both has the prices that the lines show, so does the chosen one. Counting how far a convention gets, and telling which prices the lines show, are only tested.
 
 It's checked on every call that Python's answer has the right number of amounts, each in whole cents.
 
 ## What's only tested
 - Python's arithmetic, against cases worked by hand and against a version in whole numbers, on generated invoices under every convention.
 - Reading the file, and grouping its rows into suppliers and invoices.
-- Choosing the closest convention for a flagged invoice.
+- Settling the remaining ties between candidates, by the sum of differences and the order of choices.
 - Printing the verdicts, including that a table covers exactly the tied conventions, and the exit code.
