@@ -101,3 +101,13 @@ test "an amount beyond Money's range is refused" {
   expect totals([line], plain) == "999999999999999.99 0.00 999999999999999.99"
   expect totals([line, Line { ..line, unit_price: "0.01" }], plain) fails TooLarge {}
 }
+
+test "the fraction of a percentage counts, in a line's discount, an invoice's and a tax rate" {
+  // 1,000.00 less 12.5% is 875.00, and 2.25% of that is 19.6875. 8.875% of 855.31 is 75.9087625.
+  line = Line { quantity: "1", unit_price: "1000", tax_rate: 8.875, discount_percent: 12.5 }
+  terms = Terms { lines: [line], discount_percent: 2.25 }
+  how = Convention { ..plain, tax_by: :rate }
+  expect amounts(terms, :line(0), [:discount, :net], how) == "125.00 875.00"
+  expect amounts(terms, :discount, [:discount], how) == "19.69"
+  expect amounts(terms, :total, [:net, :tax, :gross], how) == "855.31 75.91 931.22"
+}
