@@ -32,8 +32,19 @@ pub fn Convention.sort_key(self) -> (Int, Int, Int, Int) {
   (Int(@prices), Int(@amounts_by), Int(@tax_by), Int(@rounding))
 }
 
+pub spec fn choices_apart(a: Convention, b: Convention) -> Int {
+  var count = 0
+  if a.prices != b.prices { count += 1 }
+  if a.amounts_by != b.amounts_by { count += 1 }
+  if a.tax_by != b.tax_by { count += 1 }
+  if a.rounding != b.rounding { count += 1 }
+  count
+}
+
 // Returns how many of the four choices differ.
 pub fn Convention.distance(self, other: Convention) -> Int {
+  claim result == choices_apart(self, other)
+
   agreements = [
     @prices == other.prices,
     @amounts_by == other.amounts_by,

@@ -1,5 +1,5 @@
 // Chooses what to show about a flagged invoice.
-import ./convention { Convention, Prices }
+import ./convention { Convention, Prices, choices_apart }
 import ./invoice { Figure, Invoice }
 import ./trial { Difference, Trial, position }
 
@@ -11,6 +11,13 @@ pub data Evidence {
 
 spec fn is_candidate(trial: Trial, likely: [Convention], how: Convention) -> Bool {
   (likely.is_empty() or likely.has(how)) and not trial.is_reproduced_by(how)
+}
+
+// It reproduces the invoice, and none that does is fewer choices away from `target`.
+spec fn is_nearest_match(trial: Trial, target: Convention, how: Convention) -> Bool {
+  trial.is_reproduced_by(how) and every other: Convention {
+    if trial.is_reproduced_by(other) { choices_apart(how, target) <= choices_apart(other, target) }
+  }
 }
 
 // Tied conventions may diverge at different steps. This compares the invoice with the one that gets
@@ -43,6 +50,15 @@ pub fn gather(trial: Trial, likely: [Convention]) -> Evidence {
         and shown_prices(trial.invoice).has(other.prices) {
       shown_prices(trial.invoice).has(result.compared_with.prices)
     }
+  }
+
+  claim every how: Convention {
+    result.alternatives.has(how) == is_nearest_match(trial, result.compared_with, how)
+  }
+
+  // An invoice that some convention explains is never left without one, however far away it is.
+  claim every how: Convention {
+    if trial.is_reproduced_by(how) { result.alternatives.size > 0 }
   }
 
   shown = shown_prices(trial.invoice)
@@ -108,6 +124,11 @@ fn some_line_prints(entry: Invoice, figure: Figure) -> Bool {
 }
 
 fn nearest_matches(trial: Trial, target: Convention) -> List<Convention> {
+  claim every how: Convention { result.has(how) == is_nearest_match(trial, target, how) }
+  claim every how: Convention {
+    if trial.is_reproduced_by(how) { result.size > 0 }
+  }
+
   matching = convention.all().filter(how => trial.matches(how))
   least = matching.map(how => how.distance(target)).min() else return []
   matching.filter(how => how.distance(target) == least)

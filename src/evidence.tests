@@ -11,6 +11,14 @@ test "an invoice that breaks its convention is shown the nearest ones that match
   ]
 }
 
+test "the nearest conventions that match may be several choices away" {
+  // Only net prices, tax by unit and rounding up give 0.15 a unit.
+  trial = Trial.run(bolts("1", [(:total, :net, 4.26), (:total, :tax, 0.90)]))
+  likely = Convention { ..by_line, prices: each(Prices.all) }
+  expect gather(trial, [likely]).alternatives
+    == [Convention { ..by_line, tax_by: :unit, rounding: :up }]
+}
+
 test "of tied conventions, the one that gets furthest is used" {
   trial = Trial.run(bolts("1", [(:total, :tax, 0.85), (:total, :gross, 15.11)]))
   evidence = gather(trial, [by_line, by_rate])
