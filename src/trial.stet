@@ -15,8 +15,27 @@ pub type Trial {
 // Python's answer lacks a convention or an amount, or has too many.
 pub data WrongAnswer {}
 
+spec fn is_taken_from(
+  expected: Map<Convention, List<Money>>,
+  asked: [Convention],
+  answered: [List<Money>],
+) -> Bool {
+  asked.size == answered.size and every how, amounts in expected {
+    any index in 0..asked.size { asked[index] == how and answered[index] == amounts }
+  }
+}
+
 pub fn Trial.run(take invoice: Invoice) -> Trial {
   claim if succeeds { result.invoice == old invoice }
+
+  // The expected amounts are Python's, for this invoice's terms and steps and for that convention.
+  claim if succeeds {
+    any Arithmetic.recompute(terms, asked_steps, asked) returned answered {
+      terms == result.invoice.terms
+        and asked_steps == result.invoice.printed.map(printed => printed.step)
+        and is_taken_from(result.expected, asked, answered)
+    }
+  }
 
   conventions = convention.all()
   steps = invoice.printed.map(printed => printed.step)
@@ -25,7 +44,12 @@ pub fn Trial.run(take invoice: Invoice) -> Trial {
   if answers.any(amounts => amounts.size != steps.size) { fail WrongAnswer {} }
 
   var expected = Map<Convention, List<Money>>()
-  for index, how in conventions { expected[how] = answers[index] }
+  for index, how in conventions {
+    invariant is_taken_from(expected, conventions, answers)
+
+    expected[how] = answers[index]
+  }
+
   Trial { invoice, expected }
 }
 
@@ -42,6 +66,32 @@ pub fn Trial.matches(self, how: Convention) -> Bool {
   }
 
   true
+}
+
+// The working goes through the lines, the subtotal, the discount, the rates and the total.
+pub spec fn is_earlier_stage(a: Part, b: Part) -> Bool {
+  match a {
+    :line(_) => b is not :line(_)
+    :subtotal => b is :discount | :rate(_) | :total
+    :discount => b is :rate(_) | :total
+    :rate(_) => b is :total
+    :total => false
+  }
+}
+
+// A row goes through the discount, the figure that the prices give, the figure that's rounded, and
+// then the remaining one.
+pub spec fn is_earlier_figure(a: Figure, b: Figure, prices: Prices) -> Bool {
+  given: Figure = if prices is :net { :net } else { :gross }
+  rounded: Figure = if prices is :gross_net_first { :net } else { :tax }
+  a != b and b != :discount and (a == :discount or a == given or (a == rounded and b != given))
+}
+
+// This is the order of the working. Within a stage, it follows the spreadsheet's rows.
+pub spec fn comes_before(a: Printed, b: Printed, how: Convention) -> Bool {
+  if is_earlier_stage(a.step.part, b.step.part) { return true }
+  if is_earlier_stage(b.step.part, a.step.part) { return false }
+  a.row < b.row or (a.row == b.row and is_earlier_figure(a.step.figure, b.step.figure, how.prices))
 }
 
 // An amount's place in the working: its stage, its row, and its place within that row.
@@ -77,10 +127,18 @@ pub fn position(printed: Printed, how: Convention) -> Position {
   }
 }
 
+pub proof fn positions_follow_the_working(a: Printed, b: Printed, how: Convention) {
+  claim (position(a, how) < position(b, how)) == comes_before(a, b, how)
+}
+
 pub data Difference { printed: Printed, expected: Money }
 
 // Returns how much more was printed than expected.
-pub fn Difference.excess(self) -> Cents { @printed.amount - @expected }
+pub fn Difference.excess(self) -> Cents {
+  claim @expected.units + result.units == @printed.amount.units
+
+  @printed.amount - @expected
+}
 
 // Returns the amounts that this convention doesn't reproduce. The first is where it diverges.
 pub fn Trial.differences(self, how: Convention) -> List<Difference> {
@@ -93,6 +151,23 @@ pub fn Trial.differences(self, how: Convention) -> List<Difference> {
     if printed.amount != @expected[how][index] {
       result.has(Difference { printed, expected: @expected[how][index] })
         and position(result[0].printed, how) <= position(printed, how)
+    }
+  }
+
+  // No amount is blamed twice, or shown beside what was expected of another.
+  claim result.size == range_list(0, @invoice.printed.size)
+    .count(index => { @invoice.printed[index].amount != @expected[how][index] })
+
+  claim every difference in result {
+    any index, printed in @invoice.printed {
+      difference == Difference { printed, expected: @expected[how][index] }
+    }
+  }
+
+  // They're in the order of the working.
+  claim every later in 0..result.size {
+    every earlier in 0..later {
+      not comes_before(result[later].printed, result[earlier].printed, how)
     }
   }
 
