@@ -27,6 +27,14 @@ pub table Rounding | label: Str {
 
 pub data Convention { prices: Prices, amounts_by: AmountsBy, tax_by: TaxBy, rounding: Rounding }
 
+// Takes prices, amounts by, tax by and rounding in turn, each in the order of its choices above.
+pub spec fn is_listed_before(a: Convention, b: Convention) -> Bool {
+  if a.prices != b.prices { return Int(a.prices) < Int(b.prices) }
+  if a.amounts_by != b.amounts_by { return Int(a.amounts_by) < Int(b.amounts_by) }
+  if a.tax_by != b.tax_by { return Int(a.tax_by) < Int(b.tax_by) }
+  Int(a.rounding) < Int(b.rounding)
+}
+
 // This settles ties, so keep each question's choices in the order that README.md gives them.
 pub fn Convention.sort_key(self) -> (Int, Int, Int, Int) {
   (Int(@prices), Int(@amounts_by), Int(@tax_by), Int(@rounding))
@@ -68,4 +76,11 @@ fn all_with(prices: Prices, amounts_by: AmountsBy) -> List<Convention> {
 
 test "there are 300 conventions, and none is repeated" {
   expect all().size == 300 and Set.of(all()).size == 300
+}
+
+test "the choices are in the order that README.md gives, which settles ties" {
+  expect Prices.all.map(prices => prices.label) == ["net", "gross/tax-first", "gross/net-first"]
+  expect AmountsBy.all.map(choice => choice.name) == ["unit", "discount", "line", "total"]
+  expect TaxBy.all.map(choice => choice.name) == ["unit", "line", "rate", "invoice", "display"]
+  expect Rounding.all.map(way => way.label) == ["half-up", "half-even", "down", "up", "tax-down"]
 }

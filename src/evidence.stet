@@ -1,7 +1,7 @@
 // Chooses what to show about a flagged invoice.
-import ./convention { Convention, Prices, choices_apart }
-import ./invoice { Figure, Invoice }
-import ./trial { Difference, Trial, position }
+import ./convention { Convention, Prices, choices_apart, is_listed_before }
+import ./invoice { Figure, Invoice, Printed }
+import ./trial { Difference, Trial, comes_before, position }
 
 pub data Evidence {
   compared_with: Convention,
@@ -11,6 +11,41 @@ pub data Evidence {
 
 spec fn is_candidate(trial: Trial, likely: [Convention], how: Convention) -> Bool {
   (likely.is_empty() or likely.has(how)) and not trial.is_reproduced_by(how)
+}
+
+// This amount comes before every one that the convention doesn't reproduce.
+spec fn is_reached(trial: Trial, how: Convention, amount: Printed) -> Bool {
+  every index, printed in trial.invoice.printed {
+    printed.amount == trial.expected[how][index] or comes_before(amount, printed, how)
+  }
+}
+
+spec fn has_line_figure(entry: Invoice, figure: Figure) -> Bool {
+  any printed in entry.printed {
+    printed.step.part is :line(_) and printed.step.figure == figure
+  }
+}
+
+spec fn lines_show(entry: Invoice, prices: Prices) -> Bool {
+  if prices is :net {
+    has_line_figure(entry, :net) and not has_line_figure(entry, :gross)
+  } else {
+    has_line_figure(entry, :gross) and not has_line_figure(entry, :net)
+  }
+}
+
+spec fn cents_apart(differences: [Difference]) -> Int {
+  differences.sum(difference => {
+    excess = difference.printed.amount.units - difference.expected.units
+    max(excess, -excess)
+  })
+}
+
+// The first three steps of README.md's rule don't tell these two apart.
+spec fn fit_alike(trial: Trial, a: Convention, b: Convention) -> Bool {
+  progress(trial, a) == progress(trial, b)
+    and trial.differences(a).size == trial.differences(b).size
+    and lines_show(trial.invoice, a.prices) == lines_show(trial.invoice, b.prices)
 }
 
 // It reproduces the invoice, and none that does is fewer choices away from `target`.
@@ -49,6 +84,16 @@ pub fn gather(trial: Trial, likely: [Convention]) -> Evidence {
         and trial.differences(other).size == result.differences.size
         and shown_prices(trial.invoice).has(other.prices) {
       shown_prices(trial.invoice).has(result.compared_with.prices)
+    }
+  }
+
+  // What's left is settled by the smallest sum of differences, and then by the order of the
+  // choices.
+  claim every other: Convention {
+    if is_candidate(trial, likely, other) and fit_alike(trial, other, result.compared_with) {
+      cents_apart(result.differences) < cents_apart(trial.differences(other))
+        or (cents_apart(result.differences) == cents_apart(trial.differences(other))
+          and not is_listed_before(other, result.compared_with))
     }
   }
 
@@ -92,6 +137,8 @@ type Rank {
 Rank is Ordered
 
 fn rank(trial: Trial, shown: [Prices], how: Convention) -> Rank {
+  claim result.cents_off == cents_apart(trial.differences(how))
+
   differences = trial.differences(how)
   Rank {
     unreached: trial.invoice.printed.size - progress(trial, how),
@@ -104,6 +151,8 @@ fn rank(trial: Trial, shown: [Prices], how: Convention) -> Rank {
 
 // Returns how many amounts this convention reproduces before it diverges.
 fn progress(trial: Trial, how: Convention) -> Int {
+  claim result == trial.invoice.printed.count(printed => is_reached(trial, how, printed))
+
   differences = trial.differences(how)
   first = differences.first() else return trial.invoice.printed.size
   diverges_at = position(first.printed, how)
@@ -112,6 +161,8 @@ fn progress(trial: Trial, how: Convention) -> Int {
 
 // If the lines print both a net and a gross, or neither, they don't show any kind of prices.
 fn shown_prices(entry: Invoice) -> List<Prices> {
+  claim every prices: Prices { result.has(prices) == lines_show(entry, prices) }
+
   match (some_line_prints(entry, :net), some_line_prints(entry, :gross)) {
     (true, false) => [:net]
     (false, true) => [:gross_tax_first, :gross_net_first]
