@@ -19,6 +19,10 @@ Options is cli.Cli { file as "FILE" }
 type Failure { message: Text }
 
 fn read_suppliers(file: cli.File?) -> List<books.Supplier> {
+  claim if succeeds {
+    result.size > 0 and any books.read(_) returned all_read { result == all_read }
+  }
+
   bytes = io.reader_or_stdin(file?.path()).read_all() catch e { fail Failure { message: "{e}" } }
   text = bytes.utf8()
     else fail Failure { message: "the file isn't UTF-8. Save it as \"CSV UTF-8\"" }
@@ -34,6 +38,15 @@ fn read_suppliers(file: cli.File?) -> List<books.Supplier> {
 }
 
 fn run(options: Options) -> u8 {
+  // It prints the whole report on all that it read, and its code says whether anything is flagged.
+  claim if succeeds {
+    any report.investigate(checked) returned written {
+      (any read_suppliers(_) returned all_read { all_read == checked })
+        and io.printed() == written.text.bytes
+        and result == if written.flag_count == 0 { 0 } else { 1 }
+    }
+  }
+
   suppliers = read_suppliers(options.file)
   findings = report.investigate(suppliers) catch e { fail Failure { message: e.message } }
   io.write_stdout(findings.text) catch e {
@@ -44,6 +57,14 @@ fn run(options: Options) -> u8 {
 }
 
 fn main() -> u8 {
+  claim every run(_) returned code { result == code }
+  claim if run failed _ { result == 2 }
+
+  // Nothing is printed around the report.
+  claim run never called
+    or run failed _
+    or any report.investigate(_) returned written { io.printed() == written.text.bytes }
+
   options = cli.read<Options>("detective") catch e { return cli.report(e) }
   run(options) catch failure {
     io.report(2, "detective: {system.unquoted_line(failure.message)}")

@@ -8,28 +8,158 @@ import ./evidence
 import ./invoice { Cents, Step }
 import ./listing
 import ./trial { Difference, Trial }
-import ./verdict { Reason, Verdict }
+import ./verdict { Reason, Verdict, reason_due }
 
-pub data Report { text: Text, flag_count: Int }
+// One supplier's part of the report.
+pub data Finding {
+  trials: ProofOnly<List<Trial>>,  // These are large, so only proofs keep them.
+  reasons: List<Reason?>,
+  opening: Text,      // its name, and its likely conventions
+  flags: List<Text>,  // one for each invoice, which is empty if that invoice passes
+}
+
+pub data Report { text: Text, flag_count: Int, findings: ProofOnly<List<Finding>> }
 pub data CannotRecompute { message: Text }
 
+spec fn are_trials_of(trials: [Trial], supplier: Supplier) -> Bool {
+  trials.size == supplier.invoices.size
+    and every index, tried in trials { tried.invoice == supplier.invoices[index] }
+}
+
+// It has each flag that's due to one of this supplier's invoices, and no other.
+spec fn is_finding_for(finding: Finding, supplier: Supplier) -> Bool {
+  opaque
+  are_trials_of(finding.trials, supplier)
+    and finding.opening.starts_with("{printf.replace_control_chars(supplier.name)}\n")
+    and finding.reasons.size == finding.trials.size
+    and finding.flags.size == finding.trials.size
+    and every index, tried in finding.trials {
+      finding.reasons[index] == reason_due(finding.trials, tried)
+        and is_flag_for(finding.flags[index], tried.invoice.number, finding.reasons[index])
+    }
+}
+
+spec fn is_flag_for(text: Str, number: Str, reason: Reason?) -> Bool {
+  why = reason else return text.is_empty()
+  text.starts_with("\n  Invoice {printf.replace_control_chars(number)} {headline(why)}\n")
+}
+
+spec fn section_of(finding: Finding) -> [u8] {
+  finding.opening.bytes + finding.flags.flat_map(flag => flag.bytes) + ['\n']
+}
+
+// It has every supplier's findings, and its count is 0 exactly when no flag is due.
+pub spec fn is_report_on(report: Report, suppliers: [Supplier]) -> Bool {
+  report.findings.size == suppliers.size
+    and (every index, supplier in suppliers { is_finding_for(report.findings[index], supplier) })
+    and report.text.bytes.starts_with(report.findings.flat_map(section_of))
+    and (report.flag_count == 0) == every finding in report.findings {
+      every reason in finding.reasons { reason is none }
+    }
+}
+
 pub fn investigate(suppliers: [Supplier]) -> Report {
-  var text = "", reasons = List<Reason?>()
-  for supplier in suppliers {
-    trials = try_invoices(supplier)
-    found = verdict.judge(trials)
-    text.add("{supplier_section(supplier.name, trials, found)}\n")
-    reasons.extend(found.reasons)
+  claim if succeeds { is_report_on(result, suppliers) }
+
+  // Only the closing line follows the findings.
+  claim if succeeds {
+    result.text == result.findings.flat_map(section_of) + closing_line(all_reasons(result.findings))
   }
 
+  var findings = List<Finding>()
+  for index, supplier in suppliers {
+    invariant findings.size == index
+    invariant every done in 0..index { is_finding_for(findings[done], suppliers[done]) }
+
+    findings.push(examine(supplier))
+  }
+
+  var text = ""
+  for finding in findings { text.add(section(finding)) }
+  reasons = all_reasons(findings)
   flag_count = reasons.count(reason => reason is not none)
-  text.add("{reasons.size.with_noun("invoice", "invoices")} checked, {flag_count} flagged")
+  Report { text: text + closing_line(reasons), flag_count, findings: proof_only(findings) }
+}
+
+// However long the file is, an invoice that no convention explains is counted and named.
+pub proof fn unexplained_invoice_is_reported(
+  report: Report,
+  suppliers: [Supplier],
+  supplier: Size,
+  entry: Size,
+) {
+  require is_report_on(report, suppliers)
+  require supplier < suppliers.size and entry < suppliers[supplier].invoices.size
+  require every how: Convention {
+    not report.findings[supplier].trials[entry].is_reproduced_by(how)
+  }
+
+  spec number = printf.replace_control_chars(suppliers[supplier].invoices[entry].number)
+  claim report.flag_count != 0
+  claim report.text.contains("\n  Invoice {number} is UNEXPLAINED")
+
+  finding = report.findings[supplier]
+  prove finding.reasons[entry] == :unexplained
+  warning = "\n  Invoice {number} is UNEXPLAINED".bytes
+  heading = "\n  Invoice {number} {headline(:unexplained)}\n".bytes
+  prove finding.flags[entry].bytes.starts_with(heading)
+  prove heading.starts_with(warning)
+  prove appears_at(finding.flags[entry].bytes, warning, 0)
+  joining_keeps(finding.flags, flag => flag.bytes, entry, warning)
+  prove section_of(finding).contains(warning)
+  joining_keeps(report.findings, section_of, supplier, warning)
+}
+
+proof fn joining_keeps<T: Exact>(items: [T], piece: fn(T) -> [u8], index: Size, part: [u8]) {
+  require index < items.size and piece(items[index]).contains(part)
+  claim items.flat_map(piece).contains(part)
+
+  if index < items.size - 1 { joining_keeps(items[..items.size - 1], piece, index, part) }
+}
+
+fn section(finding: Finding) -> Text {
+  claim result == section_of(finding)
+
+  var text = finding.opening
+  for flag in finding.flags { text.add(flag) }
+  text + "\n"
+}
+
+fn all_reasons(findings: [Finding]) -> List<Reason?> {
+  claim (result.count(reason => reason is not none) == 0) == every finding in findings {
+    every reason in finding.reasons { reason is none }
+  }
+
+  findings.flat_map(finding => finding.reasons)
+}
+
+fn closing_line(reasons: [Reason?]) -> Text {
+  flag_count = reasons.count(reason => reason is not none)
+  var text = "{reasons.size.with_noun("invoice", "invoices")} checked, {flag_count} flagged"
   unexplained = reasons.count(reason => reason == :unexplained)
   if unexplained > 0 { text.add(" ({unexplained} unexplained)") }
-  Report { text: "{text}.\n", flag_count }
+  "{text}.\n"
+}
+
+fn examine(supplier: Supplier) -> Finding {
+  claim if succeeds { is_finding_for(result, supplier) }
+
+  trials = try_invoices(supplier)
+  found = verdict.judge(trials)
+  name = printf.replace_control_chars(supplier.name)
+  Finding {
+    trials: proof_only(trials),
+    reasons: found.reasons,
+    opening: "{name}\n{indented(likely_section(trials, found.likely))}",
+    flags: List.filled_by(trials.size, index => {
+      flag_section(trials[index], found.reasons[index], found.likely)
+    }),
+  }
 }
 
 fn try_invoices(supplier: Supplier) -> List<Trial> {
+  claim if succeeds { are_trials_of(result, supplier) }
+
   supplier.invoices.map(entry => Trial.run(entry) catch e {
     why = match e {
       arithmetic.TooLarge(_) => "an amount has more than 15 digits before the point"
@@ -38,18 +168,6 @@ fn try_invoices(supplier: Supplier) -> List<Trial> {
 
     fail CannotRecompute { message: "invoice {entry.number} from {supplier.name}: {why}" }
   })
-}
-
-fn supplier_section(name: Str, trials: [Trial], found: Verdict) -> Text {
-  var text =
-    "{printf.replace_control_chars(name)}\n{indented(likely_section(trials, found.likely))}"
-  for index, reason in found.reasons {
-    if reason is some(why) {
-      text.add("\n{indented(flag_section(trials[index], why, found.likely))}")
-    }
-  }
-
-  text
 }
 
 fn likely_section(trials: [Trial], likely: [Convention]) -> Text {
@@ -70,8 +188,12 @@ table headline(reason: Reason) -> Str {
   :disputed    => "is DISPUTED: only some of the likely conventions reproduce it."
 }
 
-fn flag_section(flagged: Trial, reason: Reason, likely: [Convention]) -> Text {
-  found = evidence.gather(flagged, likely)
+// Returns an empty text if there's no reason to flag the invoice.
+fn flag_section(tried: Trial, reason: Reason?, likely: [Convention]) -> Text {
+  claim is_flag_for(result, tried.invoice.number, reason)
+
+  why = reason else return ""
+  found = evidence.gather(tried, likely)
   var details = "Compared with: {summary(found.compared_with)}\n"
   details.add("Diverges at: {step_name(found.differences[0].printed.step)}\n")
   details.add(indented(difference_table(found.differences)))
@@ -80,8 +202,8 @@ fn flag_section(flagged: Trial, reason: Reason, likely: [Convention]) -> Text {
     details.add(indented(listing.table_of(found.alternatives)))
   }
 
-  number = printf.replace_control_chars(flagged.invoice.number)
-  "Invoice {number} {headline(reason)}\n{indented(details)}"
+  number = printf.replace_control_chars(tried.invoice.number)
+  "\n  Invoice {number} {headline(why)}\n{indented(indented(details))}"
 }
 
 fn summary(how: Convention) -> Text {

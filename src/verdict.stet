@@ -32,6 +32,21 @@ pub type Reason =
   | breaks       // Some convention matches it, but none of the likely ones does.
   | disputed     // Some of the likely conventions match it, and others don't.
 
+// Why one of a supplier's invoices has to be flagged, or none if it has to pass.
+pub spec fn reason_due(trials: [Trial], trial: Trial) -> Reason? {
+  opaque
+  if every how: Convention { not trial.is_reproduced_by(how) } { return :unexplained }
+  if every how: Convention { not is_likely(trials, how) or trial.is_reproduced_by(how) } {
+    return none
+  }
+
+  if any how: Convention { is_likely(trials, how) and trial.is_reproduced_by(how) } {
+    :disputed
+  } else {
+    :breaks
+  }
+}
+
 fn reason_to_flag(trial: Trial, likely: [Convention]) -> Reason? {
   spec is_explained = any how: Convention { trial.is_reproduced_by(how) }
   claim (result == :unexplained) == not is_explained
@@ -56,6 +71,7 @@ pub data Verdict { likely: List<Convention>, reasons: List<Reason?> }
 pub fn judge(trials: [Trial]) -> Verdict {
   claim every how: Convention { result.likely.has(how) == is_likely(trials, how) }
   claim result.reasons.size == trials.size
+  claim every index, trial in trials { result.reasons[index] == reason_due(trials, trial) }
 
   // An invoice that no convention explains is always flagged as such.
   claim every index, trial in trials {
