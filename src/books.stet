@@ -40,9 +40,96 @@ fn grouped(rows: [Row], column: Column) -> List<List<Row>> {
     .values()
 }
 
+spec fn is_kind(row: Row, kind: Kind) -> Bool {
+  row.cells.get(:kind) is some(name) and name.lower_ascii() == kind.name
+}
+
+// A discount_amount is only a printed amount if it's beside a percentage.
+spec fn prints(row: Row, figure: Figure) -> Bool {
+  row.cells.has(column_for(figure)) and (figure != :discount or row.cells.has(:discount_percent))
+}
+
+// This is one of the row's printed amounts, as it was typed.
+spec fn is_amount_in(amount: Printed, row: Row) -> Bool {
+  amount.row == row.number
+    and prints(row, amount.step.figure)
+    and row.money_in(column_for(amount.step.figure)) returns some(typed)
+    and amount.amount == typed
+}
+
+spec fn is_line_in(line: Line, row: Row) -> Bool {
+  opaque
+  row.cells.get(:quantity) is some(quantity)
+    and line.quantity == quantity
+    and row.cells.get(:unit_price) is some(price)
+    and line.unit_price == price
+    and row.tax_rate() returns some(rate)
+    and line.tax_rate == rate
+    and row.discount_percent() returns percent
+    and line.discount_percent == (percent else 0)
+    and row.money_in(:discount_amount) returns fixed
+    and line.fixed_discount == if percent is none { fixed else 0 } else { 0 }
+}
+
+// `lines_above` is the number of the invoice's lines that come before this row.
+spec fn is_part_for(part: Part, row: Row, lines_above: Int) -> Bool {
+  match part {
+    :line(index) => is_kind(row, :line) and index == lines_above
+    :subtotal => is_kind(row, :subtotal)
+    :discount => is_kind(row, :discount)
+    :rate(rate) => is_kind(row, :rate) and row.tax_rate() returns some(typed) and rate == typed
+    :total => is_kind(row, :total)
+  }
+}
+
+spec fn line_rows(rows: [Row]) -> [Row] { rows.filter(row => is_kind(row, :line)) }
+
+// The terms have a line for each line row, in order, and the discount row's percentage, if any.
+spec fn are_terms_of(terms: Terms, rows: [Row]) -> Bool {
+  terms.lines.size == line_rows(rows).size
+    and (every index, line in terms.lines { is_line_in(line, line_rows(rows)[index]) })
+    and (terms.discount_percent == 0 or any row in rows { is_kind(row, :discount) })
+    and every row in rows {
+      if is_kind(row, :discount) {
+        row.discount_percent() returns some(typed) and terms.discount_percent == typed
+      }
+    }
+}
+
+spec fn comes_from(amount: Printed, rows: [Row], index: Int) -> Bool {
+  0 <= index < rows.size
+    and is_amount_in(amount, rows[index])
+    and is_part_for(amount.step.part, rows[index], line_rows(rows[..index]).size)
+}
+
+// No amount in these rows is left out, and none is made up.
+spec fn are_amounts_of(printed: [Printed], rows: [Row]) -> Bool {
+  (every amount in printed {
+    any index in 0..rows.size { comes_from(amount, rows, index) }
+  })
+    and every index, row in rows {
+      every figure: Figure {
+        if prints(row, figure) {
+          any amount in printed {
+            amount.step.figure == figure and comes_from(amount, rows, index)
+          }
+        }
+      }
+    }
+}
+
 fn read_invoice(rows: [Row]) -> Invoice {
+  claim if succeeds { are_terms_of(result.terms, rows) }
+  claim if succeeds { are_amounts_of(result.printed, rows) }
+
   var terms = Terms { lines: [] }, printed = List<Printed>(), parts = Set<Part>()
-  for row in rows {
+  for index, row in rows {
+    invariant are_terms_of(terms, rows[..index])
+    invariant are_amounts_of(printed, rows[..index])
+    invariant every done in rows[..index] {
+      if is_kind(done, :discount) { parts.has(:discount) }
+    }
+
     kind = kind_of(row)
     part = add_terms(edit terms, row, kind)
     if parts.has(part) {
@@ -63,6 +150,14 @@ fn read_invoice(rows: [Row]) -> Invoice {
 }
 
 fn kind_of(row: Row) -> Kind {
+  claim if succeeds {
+    every kind: Kind { is_kind(row, kind) == (kind == result) }
+  }
+
+  claim if succeeds {
+    every column, _ in row.cells { has_use(result, column) }
+  }
+
   name = row.cells.get(:kind) else fail row.missing(:kind)
   kind = Kind.from_name(name.lower_ascii()) else fail row.mistake(
     "kind is \"{name}\", but has to be line, subtotal, discount, rate or total"
@@ -104,6 +199,8 @@ fn has_fixed_discount(row: Row) -> Bool {
 }
 
 fn line_in(row: Row) -> Line {
+  claim if succeeds { is_line_in(result, row) }
+
   discount_amount = row.money_in(:discount_amount) else 0
   Line {
     quantity: row.number_in(:quantity) else fail row.missing(:quantity),
@@ -115,6 +212,18 @@ fn line_in(row: Row) -> Line {
 }
 
 fn printed_in(row: Row, part: Part) -> List<Printed> {
+  claim if succeeds {
+    every amount in result { amount.step.part == part and is_amount_in(amount, row) }
+  }
+
+  claim if succeeds {
+    every figure: Figure {
+      if prints(row, figure) {
+        any amount in result { amount.step.figure == figure }
+      }
+    }
+  }
+
   var printed = List<Printed>()
   for figure in Figure.all {
     if figure is :discount and has_fixed_discount(row) { continue }
