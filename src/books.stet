@@ -25,19 +25,73 @@ table column_for(figure: Figure) -> Column {
   :gross    => :gross
 }
 
+spec fn is_supplier_of(supplier: Supplier, rows: [Row]) -> Bool {
+  opaque
+  rows.size > 0
+    and rows[0].cells.get(:supplier) == supplier.name
+    and grouped(rows, :invoice) returns groups
+    and supplier.invoices.size == groups.size
+    and every index, entry in supplier.invoices {
+      read_invoice(groups[index]) returns from_rows and entry == from_rows
+    }
+}
+
 // Suppliers and invoices are in the order in which they first appear.
 pub fn read(text: Str) -> List<Supplier> {
-  grouped(sheet.rows(text), :supplier).map(rows => Supplier {
-    name: rows[0].cells[:supplier],
-    invoices: grouped(rows, :invoice).map(read_invoice),
-  })
+  claim if succeeds {
+    sheet.rows(text) returns rows
+      and grouped(rows, :supplier) returns groups
+      and result.size == groups.size
+      and every index, supplier in result { is_supplier_of(supplier, groups[index]) }
+  }
+
+  grouped(sheet.rows(text), :supplier).map(read_supplier)
+}
+
+fn read_supplier(rows: [Row]) -> Supplier {
+  claim if succeeds { is_supplier_of(result, rows) }
+
+  Supplier { name: rows[0].cells[:supplier], invoices: grouped(rows, :invoice).map(read_invoice) }
+}
+
+fn name_key_in(row: Row, column: Column) -> Text? {
+  claim result == row.cells.get(column).map(name => unicode.name_key(name))
+
+  unicode.name_key(try row.cells.get(column))
 }
 
 // Returns the rows for each name in this column, whatever its case. No group is empty.
 fn grouped(rows: [Row], column: Column) -> List<List<Row>> {
-  rows
-    .group_by(row => unicode.name_key(row.cells.get(column) else fail row.missing(column)))
-    .values()
+  claim succeeds == every row in rows { row.cells.has(column) }
+
+  // A group is all of the rows that have its name, in order.
+  claim if succeeds {
+    every group in result {
+      group.size > 0
+        and identical(
+          group,
+          rows.filter(row => name_key_in(row, column) == name_key_in(group[0], column)),
+        )
+    }
+  }
+
+  // Every row is in a group, and no name has two.
+  claim if succeeds {
+    every row in rows {
+      any group in result { name_key_in(group[0], column) == name_key_in(row, column) }
+    }
+  }
+
+  claim if succeeds {
+    every later in 0..result.size {
+      every earlier in 0..later {
+        name_key_in(result[earlier][0], column) != name_key_in(result[later][0], column)
+      }
+    }
+  }
+
+  if rows.first_where(row => not row.cells.has(column)) is some(row) { fail row.missing(column) }
+  rows.group_by(row => name_key_in(row, column)).values()
 }
 
 spec fn is_kind(row: Row, kind: Kind) -> Bool {
@@ -119,6 +173,10 @@ spec fn are_amounts_of(printed: [Printed], rows: [Row]) -> Bool {
 }
 
 fn read_invoice(rows: [Row]) -> Invoice {
+  claim if succeeds {
+    rows.size > 0 and rows[0].cells.get(:invoice) == result.number
+  }
+
   claim if succeeds { are_terms_of(result.terms, rows) }
   claim if succeeds { are_amounts_of(result.printed, rows) }
 
