@@ -25,6 +25,11 @@ table column_for(figure: Figure) -> Column {
   :gross    => :gross
 }
 
+// The claims below rely on that table, so it's checked against the columns' names.
+claim every figure: Figure {
+  column_for(figure).name == if figure is :discount { "discount_amount" } else { figure.name }
+}
+
 spec fn is_supplier_of(supplier: Supplier, rows: [Row]) -> Bool {
   opaque
   rows.size > 0

@@ -79,6 +79,21 @@ test "a row that's incomplete or contradictory is refused" {
   panic("the row was accepted")
 }
 
+test "no cell is ignored: changing any one changes what's read, or is refused" {
+  var rows = every_kind
+  edit changed = rows[each(0..every_kind.size)]
+  var cells = changed.split(',').map(cell => Text(cell))
+  cells[each(0..cells.size)] = "9"
+  changed = cells.join(",")
+  found = read_rows(rows.map(row => row[..])) catch Mistake(_) { return }
+  expect found != read_rows(every_kind.map(row => row[..]))
+}
+
+test "a repeated subtotal, discount or rate row is refused" {
+  repeated = each(every_kind[2], every_kind[3], every_kind[4], "ACME,1,rate,,,,,20.0%,3,,")
+  expect read_rows(every_kind.map(row => row[..]) + [repeated[..]]) fails Mistake { row: 8, .. }
+}
+
 test "an invoice with nothing to check is refused" {
   expect read_rows([a_line, "Acme,1,total,,,,,,,,"]) fails Mistake { row: 2, .. }
 }

@@ -70,12 +70,22 @@ fn Row.parsed<T: Owned>(self, column: Column, wanted: Str, parse: fn(Str) -> T?)
 }
 
 pub fn Row.number_in(self, column: Column) -> Number? {
+  claim if succeeds { result == @cells.get(column) }
+
   @parsed(column, "a number such as 3 or -0.125", cell => Number.of(Text(cell)))
 }
 
 pub fn Row.money_in(self, column: Column) -> Money? {
+  // A cell that isn't blank is read exactly, or refused.
+  claim if succeeds { (result is none) == not @cells.has(column) }
+  claim if succeeds and result is some(amount) { invoice.Cents.read(@cells[column]) == amount }
+
   wanted = "whole cents, such as 1234.50, with up to 15 digits before the point"
   @parsed(column, wanted, cell => Money.of(try invoice.Cents.read(try Number.of(Text(cell)))))
+}
+
+spec fn is_percentage(cell: Str, percent: invoice.SixPlaces) -> Bool {
+  invoice.SixPlaces.read(cell.trim_suffix("%").trim()) == percent
 }
 
 fn parse_percent(cell: Str) -> Percent? {
@@ -83,10 +93,18 @@ fn parse_percent(cell: Str) -> Percent? {
 }
 
 pub fn Row.tax_rate(self) -> Percent? {
+  claim if succeeds { (result is none) == not @cells.has(:tax_rate) }
+  claim if succeeds and result is some(rate) { is_percentage(@cells[:tax_rate], rate) }
+
   @parsed(:tax_rate, "a percentage such as 20 or 7.7%, with up to 6 decimal places", parse_percent)
 }
 
 pub fn Row.discount_percent(self) -> DiscountPercent? {
+  claim if succeeds { (result is none) == not @cells.has(:discount_percent) }
+  claim if succeeds and result is some(percent) {
+    is_percentage(@cells[:discount_percent], percent)
+  }
+
   wanted = "a percentage from 0 to 100, with up to 6 decimal places"
   @parsed(:discount_percent, wanted, cell => DiscountPercent.of(try parse_percent(cell)))
 }
