@@ -1,4 +1,5 @@
 import ./sheet { Mistake }
+import ./spreadsheets
 
 const headings = "supplier,invoice,kind,quantity,unit_price,discount_percent,discount_amount,tax_rate,net,tax,gross"
 const a_line = "Acme,1,line,1,5,,,20,,,"
@@ -103,4 +104,9 @@ test "damaged input is read or refused, without a panic" (position: u16, new_byt
   index = Int(position) % input.size
   if new_byte is some(byte) { input[index] = byte } else { input.truncate(index) }
   _ = read(input.utf8_lossy()) catch _ { return }
+}
+
+test "a spreadsheet is read back as the invoices that it was written from" (seed: u32) {
+  drawn = spreadsheets.draw(seed)
+  expect read(drawn.text) == drawn.suppliers
 }

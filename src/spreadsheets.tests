@@ -1,0 +1,194 @@
+// Draws a bookkeeper's spreadsheet at random, along with the invoices that it stands for.
+import random { Rng }
+import ./arithmetic { Arithmetic }
+import ./books { Supplier }
+import ./convention { Convention }
+import ./invoice {
+  DiscountPercent, Figure, Invoice, Line, Money, Part, Percent, Printed, Step, Terms,
+}
+
+type Content = line(Line) | subtotal | discount(DiscountPercent) | rate(Percent) | total
+
+// One row, before it's written out. It's in the invoice with this number, of this supplier.
+data Entry { supplier: Size, number: Size, content: Content, amounts: List<(Figure, Money)> }
+
+// Each supplier and each number has several spellings. "1" and "01" are different invoices.
+const supplier_names: List<List<Text>> = [
+  ["Acme", "ACME", "acme"],
+  ["Café, \"Le\" Coin", "CAFÉ, \"LE\" COIN", "Cafe\u{301}, \"Le\" Coin"],
+  ["Acme Tools", "acme tools"],
+]
+
+const invoice_numbers: List<List<Text>> = [["1"], ["01"], ["A-1", "a-1"], ["A1", "a1"]]
+const rates: List<Percent> = [0, 5, 8.875, 20]
+const discounts: List<DiscountPercent> = [0, 0, 10, 12.345678]
+
+const headings: List<Text> = [
+  "supplier", "invoice", "kind", "quantity", "unit_price", "discount_percent", "discount_amount",
+  "tax_rate", "net", "tax", "gross", "date", "description", "note", "",
+]
+
+fn pick<T: Copy>(edit rng: Rng, items: [T]) -> T { items[rng.below(items.size)] }
+
+fn draw_line(edit rng: Rng) -> Line {
+  discount_percent = pick(edit rng, discounts)
+  has_fixed_discount = discount_percent == 0 and rng.chance(0.3)
+  Line {
+    quantity: Text(pick(edit rng, ["1", "3", "7", "-2", "0.125", "12"])),
+    unit_price: "{rng.below(30)}.{rng.below(1000).zero_pad(3)}",
+    tax_rate: pick(edit rng, rates),
+    discount_percent,
+    fixed_discount: Money.units(if has_fixed_discount { rng.between(1, 200) } else { 0 }),
+  }
+}
+
+fn draw_figures(edit rng: Rng, content: Content) -> List<Figure> {
+  (figures, least) = match content {
+    :line(line) if line.discount_percent > 0 => (copy Figure.all[..], 0)
+    :discount(_) => (copy Figure.all[..1], 0)
+    :total => (copy Figure.all[1..], 1)
+    else => (copy Figure.all[1..], 0)
+  }
+
+  chosen = rng.sample(figures, rng.between(least, figures.size))
+  figures.filter(figure => chosen.has(figure))
+}
+
+fn part_of(content: Content, line_index: Size) -> Part {
+  match content {
+    :line(_) => :line(line_index)
+    :subtotal => :subtotal
+    :discount(_) => :discount
+    :rate(rate) => :rate(rate)
+    :total => :total
+  }
+}
+
+// Its amounts follow this convention, apart from a rare mistake.
+fn draw_invoice(edit rng: Rng, supplier: Size, number: Size, how: Convention) -> List<Entry> {
+  var terms = Terms { lines: List.filled_by(rng.between(1, 3), _ => draw_line(edit rng)) }
+  var contents = terms.lines.map(line => Content.line(line))
+  if rng.chance(0.3) { contents.push(:subtotal) }
+  if rng.chance(0.3) {
+    terms.discount_percent = pick(edit rng, discounts)
+    contents.push(:discount(terms.discount_percent))
+  }
+
+  for rate in rates {
+    if rng.chance(0.2) { contents.push(:rate(rate)) }
+  }
+
+  contents.push(:total)
+
+  var entries = List<Entry>()
+  for index, content in contents {
+    steps =
+      draw_figures(edit rng, content).map(figure => Step { part: part_of(content, index), figure })
+    var amounts = List<(Figure, Money)>()
+    for place, right in Arithmetic.recompute(terms, steps, [how])[0] {
+      mistake = if rng.chance(0.05) { pick(edit rng, [-1, 1, 900]) } else { 0 }
+      amounts.push((steps[place].figure, Money.units(right.units + mistake)))
+    }
+
+    entries.push(Entry { supplier, number, content, amounts })
+  }
+
+  entries
+}
+
+// Returns the rows of all the suppliers, mixed together.
+fn draw_entries(edit rng: Rng) -> List<Entry> {
+  var entries = List<Entry>()
+  for supplier in 0..rng.between(1, supplier_names.size) {
+    usual = pick(edit rng, convention.all())
+    for number in 0..rng.between(1, invoice_numbers.size) {
+      how = if rng.chance(0.3) { pick(edit rng, convention.all()) } else { usual }
+      entries.append(draw_invoice(edit rng, supplier, number, how))
+    }
+  }
+
+  rng.shuffle(edit entries)
+  entries
+}
+
+fn cells_of(edit rng: Rng, entry: Entry) -> Map<Text, Text> {
+  var cells = Map<Text, Text>()
+  cells["supplier"] = pick(edit rng, supplier_names[entry.supplier])
+  cells["invoice"] = pick(edit rng, invoice_numbers[entry.number])
+  cells["description"] = Text(pick(edit rng, ["", "5\" bolts, zinc", "two\nlines", "12.50"]))
+  sign = pick(edit rng, ["", "%"])
+  match entry.content {
+    :line(line) => {
+      cells["kind"] = Text(pick(edit rng, ["line", "Line"]))
+      cells["quantity"] = line.quantity
+      cells["unit_price"] = line.unit_price
+      cells["tax_rate"] = "{line.tax_rate}{sign}"
+      if line.discount_percent > 0 { cells["discount_percent"] = "{line.discount_percent}{sign}" }
+      if line.fixed_discount > 0 { cells["discount_amount"] = "{line.fixed_discount}" }
+    }
+    :subtotal => cells["kind"] = "subtotal"
+    :discount(percent) => {
+      cells["kind"] = "discount"
+      cells["discount_percent"] = "{percent}{sign}"
+    }
+    :rate(rate) => {
+      cells["kind"] = "rate"
+      cells["tax_rate"] = "{rate.text().without_trailing_zeros()}{sign}"
+    }
+    :total => cells["kind"] = Text(pick(edit rng, ["total", "TOTAL"]))
+  }
+
+  for (figure, amount) in entry.amounts {
+    cells[if figure is :discount { "discount_amount" } else { figure.name }] = "{amount}"
+  }
+
+  cells
+}
+
+fn csv_cell(edit rng: Rng, text: Str) -> Text {
+  padded = if rng.chance(0.2) { " {text} " } else { Text(text) }
+  needs_quotes = text.has(',') or text.has('"') or text.has('\n')
+  if needs_quotes or rng.chance(0.1) { "\"{padded.replace("\"", "\"\"")}\"" } else { padded }
+}
+
+// An entry as it was typed, in this row of the spreadsheet.
+data Typed { entry: Entry, row: Size, name: Text, number: Text }
+
+fn invoice_of(rows: [Typed]) -> Invoice {
+  var terms = Terms { lines: [] }, printed = List<Printed>()
+  for typed in rows {
+    part = part_of(typed.entry.content, terms.lines.size)
+    if typed.entry.content is :line(line) { terms.lines.push(line) }
+    if typed.entry.content is :discount(percent) { terms.discount_percent = percent }
+    for (figure, amount) in typed.entry.amounts {
+      printed.push(Printed { step: Step { part, figure }, amount, row: typed.row })
+    }
+  }
+
+  Invoice { number: rows[0].number, terms, printed }
+}
+
+pub data Spreadsheet { text: Text, suppliers: List<Supplier> }
+
+// It has up to three suppliers, each with up to four invoices. Its columns are in any order.
+pub fn draw(seed: u32) -> Spreadsheet {
+  var rng = random.new(seed), columns = headings
+  rng.shuffle(edit columns)
+  var lines: List<Text> = [columns.join(",")], rows = List<Typed>()
+  for entry in draw_entries(edit rng) {
+    if rng.chance(0.1) {
+      lines.push(",".repeat(pick(edit rng, [0, columns.size - 1])))
+    }
+
+    cells = cells_of(edit rng, entry)
+    lines.push(columns.map(column => csv_cell(edit rng, cells.get(column) else "")).join(","))
+    rows.push(Typed { entry, row: lines.size, name: cells["supplier"], number: cells["invoice"] })
+  }
+
+  suppliers = rows.group_by(typed => typed.entry.supplier).values().map(theirs => Supplier {
+    name: theirs[0].name,
+    invoices: theirs.group_by(typed => typed.entry.number).values().map(invoice_of),
+  })
+
+  Spreadsheet { text: lines.join(pick(edit rng, ["\n", "\r\n"])), suppliers }
+}
