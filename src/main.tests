@@ -1,5 +1,7 @@
 // These tests run the real main, and the real Python, on a simulated machine.
 import server/scenarios { CommandResult, run_command, write_file }
+import ./plain_report
+import ./spreadsheets
 
 const example: [u8] = embed "../examples/invoices.csv"
 const example_report: [u8] = embed "../examples/report.txt"
@@ -17,6 +19,17 @@ test "the example gives its report" with scenarios {
     write_file("in.csv", example)
     expect run_command("in.csv")
       == CommandResult { exit_code: 1, stdout: example_report.utf8_lossy() }
+  })
+}
+
+test "the report and the exit code agree with a plain version" (seed: u32) with scenarios {
+  set_time_limit(120s)
+  drawn = spreadsheets.draw(seed)
+  expected = plain_report.expected(drawn.suppliers)
+  with_tool(() => {
+    ran = run_command("", input: drawn.text)
+    expect (ran.exit_code, plain_report.without_layout(ran.stdout)) == expected
+    expect ran.stderr == ""
   })
 }
 

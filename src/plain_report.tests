@@ -1,0 +1,191 @@
+// A slow, plain version of the report, written from README.md and NOTES.md. It takes its amounts
+// from Python and its list of conventions from the program, and shares no other code with it.
+import ./arithmetic { Arithmetic }
+import ./books { Supplier }
+import ./convention { Convention }
+import ./invoice { Figure, Invoice, Money, Printed, Step }
+
+// Conventions are named by their index here, which is in the order that settles ties.
+const conventions = convention.all()
+
+fn choices(how: Int) -> List<Text> {
+  Convention { prices, amounts_by, tax_by, rounding } = conventions[how]
+  [prices.label, amounts_by.name, tax_by.name, rounding.label]
+}
+
+fn those(is_wanted: fn(Int) -> Bool) -> List<Int> {
+  List.filled_by(conventions.size, how => how).filter(how => is_wanted(how))
+}
+
+// An invoice, with what each convention would print.
+data Worked { entry: Invoice, expected: List<List<Money>> }
+
+fn Worked.matches(self, how: Int) -> Bool {
+  @expected[how] == @entry.printed.map(printed => printed.amount)
+}
+
+fn place_in_working(printed: Printed, how: Int) -> (Int, Int, Int) {
+  stage = match printed.step.part {
+    :line(_) => 0
+    :subtotal => 1
+    :discount => 2
+    :rate(_) => 3
+    :total => 4
+  }
+
+  figures: [Figure; 4] = match conventions[how].prices {
+    :net => [:discount, :net, :tax, :gross]
+    :gross_tax_first => [:discount, :gross, :tax, :net]
+    :gross_net_first => [:discount, :gross, :net, :tax]
+  }
+
+  (stage, printed.row, figures.find(printed.step.figure) else panic("every figure is listed"))
+}
+
+// Returns each printed amount, and how many cents too high it is, in the order of the working.
+fn Worked.working(self, how: Int) -> List<(Printed, Int)> {
+  var amounts = List<(Printed, Int)>()
+  for index, printed in @entry.printed {
+    amounts.push((printed, printed.amount.units - @expected[how][index].units))
+  }
+
+  amounts.sorted_by(((printed, _)) => place_in_working(printed, how))
+}
+
+fn Worked.lines_print(self, figure: Figure) -> Bool {
+  @entry.printed.any(printed => printed.step.part is :line(_) and printed.step.figure == figure)
+}
+
+// README.md's five steps. The lowest is chosen.
+fn Worked.rank(self, how: Int) -> (Int, Int, Bool, Int, Int) {
+  excesses = @working(how).map(((_, excess)) => excess)
+  (shown, other) = if conventions[how].prices is :net {
+    (Figure.net, Figure.gross)
+  } else {
+    (Figure.gross, Figure.net)
+  }
+
+  (
+    -(excesses.find_where(excess => excess != 0) else panic("a candidate doesn't match")),
+    excesses.count(excess => excess != 0),
+    not @lines_print(shown) or @lines_print(other),
+    excesses.sum(excess => excess.abs()),
+    how,
+  )
+}
+
+fn step_name(step: Step) -> Text {
+  match step.part {
+    :line(index) => "line {index + 1} {step.figure.name}"
+    :subtotal => "subtotal {step.figure.name}"
+    :discount => "invoice discount"
+    :rate(rate) => "{step.figure.name} at {rate.text().without_trailing_zeros()}%"
+    :total => "total {step.figure.name}"
+  }
+}
+
+fn Worked.comparison(self, how: Int) -> List<Text> {
+  wrong = @working(how).filter(((_, excess)) => excess != 0)
+  chosen = choices(how)
+  var lines: List<Text> = [
+    "Compared with: {chosen[0]} prices, amounts by {chosen[1]}, tax by {chosen[2]}, {chosen[3]}",
+    "Diverges at: {step_name(wrong[0].0.step)}",
+    "step row printed expected difference",
+  ]
+  for (printed, excess) in wrong {
+    expected = Money.units(printed.amount.units - excess)
+    difference = "{if excess > 0 { "+" } else { "-" }}{Money.units(excess.abs())}"
+    lines.push("{step_name(printed.step)} {printed.row} {printed.amount} {expected} {difference}")
+  }
+
+  lines
+}
+
+fn choices_apart(a: Int, b: Int) -> Int {
+  [0, 1, 2, 3].count(choice => choices(a)[choice] != choices(b)[choice])
+}
+
+// Returns nothing if the invoice passes.
+fn Worked.flag(self, likely: [Int]) -> List<Text> {
+  matching = those(how => @matches(how))
+  candidates = those(how => (likely.is_empty() or likely.has(how)) and not @matches(how))
+  compared_with = candidates.min_by(how => @rank(how)) else return []
+  headline = if matching.is_empty() {
+    "is UNEXPLAINED: no convention reproduces it."
+  } else if candidates.size == likely.size {
+    "BREAKS the supplier's convention, but another one reproduces it."
+  } else {
+    "is DISPUTED: only some of the likely conventions reproduce it."
+  }
+
+  var lines: List<Text> = ["Invoice {@entry.number} {headline}"]
+  lines.append(@comparison(compared_with))
+  for distance in 1..=4 {
+    nearest = matching.filter(how => choices_apart(how, compared_with) == distance)
+    if nearest.is_empty() { continue }
+    lines.append(["The nearest conventions that reproduce it:", "table of {nearest}"])
+    break
+  }
+
+  lines
+}
+
+fn supplier_lines(supplier: Supplier) -> List<Text> {
+  invoices = supplier.invoices.map(entry => {
+    steps = entry.printed.map(printed => printed.step)
+    Worked { entry, expected: Arithmetic.recompute(entry.terms, steps, conventions) }
+  })
+
+  scores = List.filled_by(conventions.size, how => invoices.count(worked => worked.matches(how)))
+  best = scores.max() else 0
+  likely = those(how => scores[how] == best and best > 0)
+  share = "{best} of {invoices.size.with_noun("invoice")}"
+  var lines: List<Text> = [supplier.name]
+  lines.push(match likely.size {
+    0 => "No likely convention, since none matches any invoice."
+    1 => "Likely convention, which matches {share}:"
+    else => "{likely.size} conventions are equally likely, and each matches {share}:"
+  })
+
+  if best > 0 { lines.push("table of {likely}") }
+  lines + invoices.flat_map(worked => worked.flag(likely))
+}
+
+// Returns the exit code, and the report in the form that `without_layout` gives.
+pub fn expected(suppliers: [Supplier]) -> (Int, List<Text>) {
+  var lines = suppliers.flat_map(supplier_lines)
+  checked = suppliers.sum(supplier => supplier.invoices.size)
+  flagged = lines.count(line => line.starts_with("Invoice "))
+  unexplained = lines.count(line => line.contains("UNEXPLAINED"))
+  aside = if unexplained > 0 { " ({unexplained} unexplained)" } else { "" }
+  lines.push("{checked.with_noun("invoice")} checked, {flagged} flagged{aside}.")
+  (min(flagged, 1), lines)
+}
+
+// Returns the conventions that a row of a table stands for. Any other line stands for none.
+fn covered_by(line: Str) -> List<Int> {
+  cells = line.replace(", ", ",").words().map(cell => Text(cell))
+  if cells.size != 4 { return [] }
+  those(how => {
+    labels = choices(how)
+    [0, 1, 2, 3].all(
+      choice => cells[choice] == "any" or cells[choice].split(',').has(labels[choice])
+    )
+  })
+}
+
+// Drops a report's blank lines and extra spaces, and lists what each table of conventions covers.
+pub fn without_layout(report: Str) -> List<Text> {
+  var lines = List<Text>(), covered = List<Int>()
+  for line in report.lines().map(line => line.words().list().join(" ")) {
+    if line == "prices amounts by tax by rounding" { continue }
+    in_row = covered_by(line)
+    covered.extend(in_row)
+    if not in_row.is_empty() { continue }
+    if not covered.is_empty() { lines.push("table of {covered.sorted()}") }
+    covered.clear()
+    if line != "" { lines.push(line) }
+  }
+
+  lines
+}
