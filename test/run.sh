@@ -13,4 +13,12 @@ code=0
 test "$code" = 2
 grep -q 'no such file or folder' error
 
+# A report that can't be written mustn't look like a finished run.
+if [ -c /dev/full ]; then
+  code=0
+  "$PROGRAM" "$examples/invoices.csv" > /dev/full 2> error || code=$?
+  test "$code" = 2
+  grep -q 'the report is incomplete' error
+fi
+
 "$PROGRAM" --help | grep -q usage
