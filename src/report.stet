@@ -102,11 +102,8 @@ pub proof fn unexplained_invoice_is_reported(
   prove finding.reasons[entry] == :unexplained
   warning = "\n  Invoice {number} is UNEXPLAINED".bytes
   heading = "\n  Invoice {number} {headline(:unexplained)}\n".bytes
-  prove finding.flags[entry].bytes.starts_with(heading)
   prove heading.starts_with(warning)
-  prove appears_at(finding.flags[entry].bytes, warning, 0)
   joining_keeps(finding.flags, flag => flag.bytes, entry, warning)
-  prove section_of(finding).contains(warning)
   joining_keeps(report.findings, section_of, supplier, warning)
 }
 

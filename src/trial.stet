@@ -44,11 +44,7 @@ pub fn Trial.run(take invoice: Invoice) -> Trial {
   if answers.any(amounts => amounts.size != steps.size) { fail WrongAnswer {} }
 
   var expected = Map<Convention, List<Money>>()
-  for index, how in conventions {
-    invariant is_taken_from(expected, conventions, answers)
-
-    expected[how] = answers[index]
-  }
+  for index, how in conventions { expected[how] = answers[index] }
 
   Trial { invoice, expected }
 }
