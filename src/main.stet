@@ -20,7 +20,9 @@ type Failure { message: Text }
 
 fn read_suppliers(file: cli.File?) -> List<books.Supplier> {
   claim if succeeds {
-    result.size > 0 and any books.read(_) returned all_read { result == all_read }
+    result.size > 0 and any books.read(contents) returned all_read {
+      result == all_read and any io.Reader.read_all returned input { contents.bytes == input }
+    }
   }
 
   bytes = io.reader_or_stdin(file?.path()).read_all() catch e { fail Failure { message: "{e}" } }
@@ -57,6 +59,7 @@ fn run(options: Options) -> u8 {
 }
 
 fn main() -> u8 {
+  claim run called or cli.read failed _
   claim every run(_) returned code { result == code }
   claim if run failed _ { result == 2 }
 

@@ -27,6 +27,9 @@ pub data Row { number: Size, cells: Map<Column, Text> }
 
 // Returns the rows that have something in a column that's read.
 pub fn rows(text: Str) -> List<Row> {
+  // It never stops before the end of the text.
+  claim if succeeds { last csv.Reader.next returned false }
+
   var reader = csv.named_reader(text, ',')
   reader.rename_columns(name => name.trim().lower_ascii().replace(" ", "_"))
   for name in reader.names {
