@@ -53,18 +53,29 @@ The candidates for a flagged invoice are the likely conventions that don't repro
 5. then comes first in the table of conventions above, taking prices, amounts by, tax by and rounding in turn.
 
 ## What's proved
-Given the amounts that Python computes, and the invoices as they were read:
+**Reading,** from the point where the file has been split into rows and cells:
 
-- Every convention is tried, and one matches an invoice exactly when it reproduces every printed amount to the cent.
+- Every row goes to the one supplier and the one invoice that it names. Which spellings count as the same name is only tested.
+- An invoice has just the lines, the discount and the printed amounts that its rows give, each amount with its own row and step. A number in a cell is read exactly, or the file is refused.
+
+**Judging,** given the amounts that Python computes:
+
+- Every convention is tried on every invoice, and one matches exactly when it reproduces every printed amount to the cent.
 - A supplier's likely conventions are exactly those that match the most of its invoices, and at least one.
-- An invoice is judged unexplained exactly when no convention matches it. Any other passes exactly when all of the likely conventions match it.
-- A flagged invoice's differences are all of the amounts that differ, and the first is the earliest in the order of the working. That order itself is only tested.
-- No candidate gets further than the one that a flagged invoice is compared with, and none that gets as far would show fewer wrong amounts. If one that ties on both has the prices that the lines show, so does the chosen one. Counting how far a convention gets, and telling which prices the lines show, are only tested.
+- An invoice is judged unexplained exactly when no convention matches it. Any other passes if all of the likely conventions match it, is disputed if only some do, and breaks if none does.
+- The convention that a flagged invoice is compared with is the one that the five steps above choose. That the last step has each cell's choices in the table's order is only tested.
+- Its differences are exactly the amounts that differ, in the order of the working, so the first is where it diverges.
+- Its nearest conventions are exactly those that match it and are the fewest choices away from that one. If any convention matches, there's at least one.
 
-It's checked on every call that Python's answer has the right number of amounts, each in whole cents.
+**Reporting,** however many invoices there are:
+
+- Each supplier has a section, with a flag for each invoice that's judged to need one and for no other. So an invoice that nothing explains is always printed as UNEXPLAINED. This proof stops at a flag's first line.
+- If the whole report is written, the exit code is 0 when no invoice is flagged and 1 when any is. If the file is refused or the report can't be written, it's 2.
+
+The proofs don't cover a run that crashes, and don't say that a good file is accepted. It's checked on every call that Python's answer has the right number of amounts, each in whole cents.
 
 ## What's only tested
-- Python's arithmetic, against cases worked by hand and against a version in whole numbers, on generated invoices under every convention.
-- Reading the file, and grouping its rows into suppliers and invoices.
-- Settling the remaining ties between candidates, by the sum of differences and the order of choices.
-- Printing the verdicts, including that a table covers exactly the tied conventions, and the exit code.
+- Python's arithmetic, against cases worked by hand and against a version in exact fractions. That's on generated invoices under every convention, with percentages of up to 6 decimal places and quantities and prices of up to 12.
+- Splitting the file into rows and cells, numbering the rows, and accepting good files, on generated spreadsheets with mixed rows, columns and spellings. Which files are refused, and with what message, rests on fixed cases.
+- The rest of the printed report: the tables of conventions, all that's below a flag's first line, the words for BREAKS and DISPUTED, and the counts. These are compared with a plain version of the report on those spreadsheets, which have up to 12 invoices. The layout rests on fixed cases.
+- The built program, on an invoice of 1,000 lines and on a file of 1,400 invoices.
