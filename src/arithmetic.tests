@@ -111,3 +111,13 @@ test "the fraction of a percentage counts, in a line's discount, an invoice's an
   expect amounts(terms, :discount, [:discount], how) == "19.69"
   expect amounts(terms, :total, [:net, :tax, :gross], how) == "855.31 75.91 931.22"
 }
+
+test "tax-down rounds tax toward zero even if the net is taken out first" {
+  how = Convention { ..plain, prices: :gross_net_first, rounding: :tax_down }
+  kept = Line { quantity: "1", unit_price: "100", tax_rate: 0 }
+  returned = Line { quantity: "-1", unit_price: "1.04", tax_rate: 20 }  // Its tax is -0.1733…
+  expect totals([kept, returned], Convention { ..how, tax_by: :invoice }) == "99.13 -0.17 98.96"
+
+  texts = Line { quantity: "1000", unit_price: "0.004", tax_rate: 20 }
+  expect totals([texts], Convention { ..how, tax_by: :unit }) == "4.00 0.00 4.00"
+}

@@ -299,3 +299,15 @@ test "if the lines print no amounts, the smallest differences decide" with scena
     """
   expect_report(rows, expected)
 }
+
+test "rounding tax down doesn't explain 10.16 of tax in a total of 5.00" with scenarios {
+  input = """
+    supplier,invoice,kind,quantity,unit_price,tax_rate,tax,gross
+    Telco,1,line,1000,0.004,20,,4.00
+    Telco,1,line,1,1.00,20,,1.00
+    Telco,1,total,,,,10.16,5.00
+    """
+  with_tool(() => {
+    expect run_command("", input: input).stdout.contains("Invoice 1 is UNEXPLAINED")
+  })
+}
