@@ -1,0 +1,45 @@
+// A sale is the same whether its prices are quoted before tax or with it. These tests compare the
+// two, so they check how a gross price is split without repeating Python's formula for that.
+import ./arithmetic { Arithmetic }
+import ./convention { Convention, Prices, Rounding, TaxBy }
+import ./invoice { Figure, Line, Money, Part, Percent, Step, Terms }
+
+type Quantity = Int where -20 <= it <= 20
+type Mills = Int where 0 <= it <= 20_000
+type WholePercent = Int where 0 <= it <= 30
+data Item { quantity: Quantity, net_price: Mills, rate: WholePercent }
+type Sale = List<Item> where 1 <= it.size <= 4
+
+type FivePlaces = Decimal(5)
+
+fn Item.line(self, prices: Prices) -> Line {
+  percent_of_net = if prices is :net { 100 } else { 100 + @rate }
+  Line {
+    quantity: "{@quantity}",
+    unit_price: "{FivePlaces.units(@net_price * percent_of_net)}",
+    tax_rate: Percent(@rate),
+  }
+}
+
+// Returns this figure for each line and for the total, under each way of taxing. An amount that's
+// rounded before it's taxed is no longer the same sale, which rules out tax by rate, and any
+// amounts but by total.
+fn printed(sale: Sale, figure: Figure, prices: Prices, rounding: Rounding) -> List<List<Money>> {
+  parts = List.filled_by(sale.size, index => Part.line(index)) + [Part.total]
+  ways = TaxBy.all.filter(tax_by => tax_by is not :rate)
+  Arithmetic.recompute(
+    Terms { lines: sale.map(item => item.line(prices)) },
+    parts.map(part => Step { part, figure }),
+    ways.map(tax_by => Convention { prices, amounts_by: :total, tax_by, rounding }),
+  )
+}
+
+test "tax that's rounded first is the same however the prices are quoted" (sale: Sale) {
+  for rounding in Rounding.all {
+    expect printed(sale, :tax, :gross_tax_first, rounding) == printed(sale, :tax, :net, rounding)
+  }
+}
+
+test "tax-down gives the same tax even if the net is taken out first" (sale: Sale) {
+  expect printed(sale, :tax, :gross_net_first, :tax_down) == printed(sale, :tax, :net, :tax_down)
+}
