@@ -18,6 +18,7 @@ None.
 - A file is refused for an unknown heading, a cell that its row has no use for, a repeated subtotal, discount, rate or total row (so also an invoice that's entered twice), or having no invoices.
 - Printed amounts and fixed discounts are whole cents. They and the computed amounts have up to 15 digits before the point. Percentages have up to 6 decimal places, and quantities and prices any number.
 - A credit is rounded as the same charge would be: `down` is toward zero, and `up` and `half-up` are away from it.
+- With `tax-down`, the tax is rounded toward zero under both kinds of gross prices, so they give the same amounts.
 - A discount off the whole invoice is worked out for each tax rate, and is then rounded and taxed as a negative line. If a supplier spreads it over the lines, enter it on each line.
 - A line's fixed discount comes off after the line is rounded. With tax by unit, it's taxed as one negative unit.
 - With tax by rate, each rate's amount is rounded before it's taxed. With tax by rate or by invoice, a line's printed tax is that of the line alone, so the lines needn't add up to the total.

@@ -14,13 +14,13 @@ EXACT = decimal.Context(prec=decimal.MAX_PREC, Emax=decimal.MAX_EMAX, Emin=decim
 ZERO, ONE, HALF, CENT = Decimal(0), Decimal(1), Decimal("0.5"), Decimal("0.01")
 MONEY_LIMIT = Decimal(10) ** 15  # This is the range of Money, in invoice.stet.
 
-# How each way of rounding treats an amount, a tax, and a net that's taken out of a gross price.
+# How each way of rounding treats an amount and a tax.
 MODES = {
-    Rounding.half_up: (ROUND_HALF_UP, ROUND_HALF_UP, ROUND_HALF_UP),
-    Rounding.half_even: (ROUND_HALF_EVEN, ROUND_HALF_EVEN, ROUND_HALF_EVEN),
-    Rounding.down: (ROUND_DOWN, ROUND_DOWN, ROUND_DOWN),
-    Rounding.up: (ROUND_UP, ROUND_UP, ROUND_UP),
-    Rounding.tax_down: (ROUND_HALF_UP, ROUND_DOWN, ROUND_UP),
+    Rounding.half_up: (ROUND_HALF_UP, ROUND_HALF_UP),
+    Rounding.half_even: (ROUND_HALF_EVEN, ROUND_HALF_EVEN),
+    Rounding.down: (ROUND_DOWN, ROUND_DOWN),
+    Rounding.up: (ROUND_UP, ROUND_UP),
+    Rounding.tax_down: (ROUND_HALF_UP, ROUND_DOWN),
 }
 
 
@@ -67,7 +67,9 @@ class Calculator:
 
     def __init__(self, convention):
         self.prices, self.amounts_by, self.tax_by = convention.prices, convention.amounts_by, convention.tax_by
-        self.amount_mode, self.tax_mode, self.net_mode = MODES[convention.rounding]
+        self.amount_mode, self.tax_mode = MODES[convention.rounding]
+        # With `tax_down` it's always the tax that's rounded, since what a rounded net leaves may be too much.
+        self.rounds_net = self.prices is Prices.gross_net_first and convention.rounding is not Rounding.tax_down
 
     def cents(self, amount):
         return amount.quantize(CENT, self.amount_mode)
@@ -107,11 +109,11 @@ class Calculator:
 
     def rounded_tax(self, amounts):
         numerator, denominator = self.exact_tax(amounts)
-        if self.prices is not Prices.gross_net_first:
+        if not self.rounds_net:
             return quotient_to_cents(numerator, denominator, self.tax_mode)
 
         gross = self.cents(sum(amounts.values(), ZERO))
-        return gross - quotient_to_cents(gross * denominator - numerator, denominator, self.net_mode)
+        return gross - quotient_to_cents(gross * denominator - numerator, denominator, self.amount_mode)
 
     def tax_by_unit(self, charge):
         tax = (charge.quantity * self.rounded_tax({charge.rate: charge.unit_price})).quantize(CENT, self.tax_mode)
