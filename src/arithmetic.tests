@@ -121,3 +121,11 @@ test "tax-down rounds tax toward zero even if the net is taken out first" {
   texts = Line { quantity: "1000", unit_price: "0.004", tax_rate: 20 }
   expect totals([texts], Convention { ..how, tax_by: :unit }) == "4.00 0.00 4.00"
 }
+
+test "a net that's taken out first is rounded from the exact net" {
+  // The gross is 24.813, and its net is 20.6775. Even that of 24.81 is 20.675.
+  lines = [Line { quantity: "3", unit_price: "9.19", tax_rate: 20, discount_percent: 10 }]
+  tax_by = each(convention.TaxBy.line, convention.TaxBy.invoice)
+  how = Convention { ..plain, prices: :gross_net_first, amounts_by: :total, tax_by }
+  expect totals(lines, how) == "20.68 4.13 24.81"
+}

@@ -311,3 +311,26 @@ test "rounding tax down doesn't explain 10.16 of tax in a total of 5.00" with sc
     expect run_command("", input: input).stdout.contains("Invoice 1 is UNEXPLAINED")
   })
 }
+
+test "a supplier that rounds each line's exact net is given that convention" with scenarios {
+  // The exact nets are 20.6775, 8.325 and 7.5225. The last would be 7.525 from its rounded gross.
+  input = """
+    supplier,invoice,kind,quantity,unit_price,discount_percent,tax_rate,net,tax,gross
+    Deli,1,line,3,9.19,10,20,20.68,4.13,24.81
+    Deli,1,line,1,9.99,,20,8.33,1.66,9.99
+    Deli,1,line,1,10.03,10,20,7.52,1.51,9.03
+    Deli,1,total,,,,,36.53,7.30,43.83
+    """
+  expected = """
+    Deli
+      2 conventions are equally likely, and each matches 1 of 1 invoice:
+        prices           amounts by  tax by         rounding
+        gross/net-first  total       line, invoice  half-up
+
+    1 invoice checked, 0 flagged.
+
+    """
+  with_tool(() => {
+    expect run_command("", input: input) == CommandResult { stdout: expected }
+  })
+}
