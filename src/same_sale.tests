@@ -21,12 +21,19 @@ fn Item.line(self, prices: Prices) -> Line {
   }
 }
 
-// Returns this figure for each line and for the total, under each way of taxing. An amount that's
-// rounded before it's taxed is no longer the same sale, which rules out tax by rate, and any
-// amounts but by total.
-fn printed(sale: Sale, figure: Figure, prices: Prices, rounding: Rounding) -> List<List<Money>> {
+// An amount that's rounded before it's taxed is no longer the same sale. So these tests leave out
+// tax by rate, and only round amounts in total.
+const all_but_rate: List<TaxBy> = [:unit, :line, :invoice, :display]
+
+// Returns this figure for each line and for the total, under each of these ways of taxing.
+fn printed(
+  sale: Sale,
+  figure: Figure,
+  prices: Prices,
+  rounding: Rounding,
+  ways: [TaxBy] = all_but_rate,
+) -> List<List<Money>> {
   parts = List.filled_by(sale.size, index => Part.line(index)) + [Part.total]
-  ways = TaxBy.all.filter(tax_by => tax_by is not :rate)
   Arithmetic.recompute(
     Terms { lines: sale.map(item => item.line(prices)) },
     parts.map(part => Step { part, figure }),
@@ -42,4 +49,20 @@ test "tax that's rounded first is the same however the prices are quoted" (sale:
 
 test "tax-down gives the same tax even if the net is taken out first" (sale: Sale) {
   expect printed(sale, :tax, :gross_net_first, :tax_down) == printed(sale, :tax, :net, :tax_down)
+}
+
+// These ways of taxing have to split the sale's gross just once.
+fn expect_same_net(sale: Sale, ways: [TaxBy]) {
+  for rounding in Rounding.all.filter(rounding => rounding is not :tax_down) {
+    expect printed(sale, :net, :gross_net_first, rounding, ways)
+      == printed(sale, :net, :net, rounding, ways)
+  }
+}
+
+test "a net that's rounded first is the same however the prices are quoted" (sale: Sale) {
+  expect_same_net(sale, [:invoice, :display])
+  for item in sale {
+    expect_same_net([item], [:line])
+    expect_same_net([Item { ..item, quantity: 1 }], [:unit])
+  }
 }
