@@ -18,6 +18,7 @@ None.
 - A file is refused for an unknown heading, a cell that its row has no use for, a repeated subtotal, discount, rate or total row (so also an invoice that's entered twice), or having no invoices.
 - Printed amounts and fixed discounts are whole cents. They and the computed amounts have up to 15 digits before the point. Percentages have up to 6 decimal places, and quantities and prices any number.
 - A credit is rounded as the same charge would be: `down` is toward zero, and `up` and `half-up` are away from it.
+- A gross that isn't whole cents is split exactly. Its tax or its net is then rounded, and the other is what that leaves of the rounded gross. With tax by unit, a line's tax is that of one unit times the quantity.
 - With `tax-down`, the tax is rounded toward zero under both kinds of gross prices, so they give the same amounts.
 - A discount off the whole invoice is worked out for each tax rate, and is then rounded and taxed as a negative line. If a supplier spreads it over the lines, enter it on each line.
 - A line's fixed discount comes off after the line is rounded. With tax by unit, it's taxed as one negative unit.

@@ -112,8 +112,9 @@ class Calculator:
         if not self.rounds_net:
             return quotient_to_cents(numerator, denominator, self.tax_mode)
 
-        gross = self.cents(sum(amounts.values(), ZERO))
-        return gross - quotient_to_cents(gross * denominator - numerator, denominator, self.amount_mode)
+        gross = sum(amounts.values(), ZERO)
+        net = quotient_to_cents(gross * denominator - numerator, denominator, self.amount_mode)
+        return self.cents(gross) - net
 
     def tax_by_unit(self, charge):
         tax = (charge.quantity * self.rounded_tax({charge.rate: charge.unit_price})).quantize(CENT, self.tax_mode)

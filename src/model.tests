@@ -150,8 +150,7 @@ fn exact_tax(amount: Fraction, rate: Percent, how: Convention) -> Fraction {
 fn round_tax(tax: Fraction, amount: Fraction, how: Convention) -> Fraction {
   if how.rounding is :tax_down { return round(tax, how, :down) }
   if how.prices is not :gross_net_first { return round(tax, how) }
-  gross = round(amount, how)
-  gross.minus(round(gross.minus(tax), how))
+  round(amount, how).minus(round(amount.minus(tax), how))
 }
 
 fn tax_on(amount: Fraction, rate: Percent, how: Convention) -> Fraction {
