@@ -141,6 +141,12 @@ fn closing_line(reasons: [Reason?]) -> Text {
 fn examine(supplier: Supplier) -> Finding {
   claim if succeeds { is_finding_for(result, supplier) }
 
+  // A flagged invoice's candidates come from the likely conventions of its own supplier.
+  claim before verdict.judge(judged) { are_trials_of(judged, supplier) }
+  claim before evidence.gather(_, likely) {
+    any verdict.judge(_) returned decided { decided.likely == likely }
+  }
+
   trials = try_invoices(supplier)
   found = verdict.judge(trials)
   name = printf.replace_control_chars(supplier.name)
@@ -188,6 +194,7 @@ table headline(reason: Reason) -> Str {
 // Returns an empty text if there's no reason to flag the invoice.
 fn flag_section(tried: Trial, reason: Reason?, likely: [Convention]) -> Text {
   claim is_flag_for(result, tried.invoice.number, reason)
+  claim before evidence.gather(compared, _) { compared.invoice == tried.invoice }
 
   why = reason else return ""
   found = evidence.gather(tried, likely)
