@@ -177,6 +177,8 @@ spec fn are_amounts_of(printed: [Printed], rows: [Row]) -> Bool {
     }
 }
 
+spec fn amount_count(row: Row) -> Int { Figure.all.count(figure => prints(row, figure)) }
+
 fn read_invoice(rows: [Row]) -> Invoice {
   claim if succeeds {
     rows.size > 0 and rows[0].cells.get(:invoice) == result.number
@@ -185,10 +187,14 @@ fn read_invoice(rows: [Row]) -> Invoice {
   claim if succeeds { are_terms_of(result.terms, rows) }
   claim if succeeds { are_amounts_of(result.printed, rows) }
 
+  // No amount is there twice, which would get it blamed twice.
+  claim if succeeds { result.printed.size == rows.sum(amount_count) }
+
   var terms = Terms { lines: [] }, printed = List<Printed>(), parts = Set<Part>()
   for index, row in rows {
     invariant are_terms_of(terms, rows[..index])
     invariant are_amounts_of(printed, rows[..index])
+    invariant printed.size == rows[..index].sum(amount_count)
     invariant every done in rows[..index] {
       if is_kind(done, :discount) { parts.has(:discount) }
     }
@@ -275,6 +281,7 @@ fn line_in(row: Row) -> Line {
 }
 
 fn printed_in(row: Row, part: Part) -> List<Printed> {
+  claim if succeeds { result.size == amount_count(row) }
   claim if succeeds {
     every amount in result { amount.step.part == part and is_amount_in(amount, row) }
   }
