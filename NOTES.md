@@ -1,7 +1,11 @@
 # Notes
 
 ## Open questions about the spec
-None.
+- **Should the report warn when a pass rests on thin evidence?** A supplier's only invoice passes if any convention explains it, however much that's worth. So 10,000 at 0.001 can be billed as 100.00 (the unit price rounded up), and 1,000 at 0.005 can show 10.00 of tax in a gross of 5.00 (tax by unit). The alternative is a warning, or not rounding by unit where a price is below a cent.
+- **Should the spaces inside a supplier's name count?** They do, so "Acme Tools" with a doubled or a non-breaking space is a second supplier. Its invoices are judged alone, and one that breaks Acme's convention can pass. The alternative is to treat any run of spaces as one.
+- **Should a discount off the whole invoice also be tried on the subtotal?** It's worked out for each tax rate. A supplier that takes 5% of 30.20 as 1.51 and then shares it between two rates can come out as unexplained. Trying that needs a rule for which rate gets the odd cent.
+- **With `gross/net-first` and tax by unit, is it the unit's tax or its net that's multiplied?** It's the tax, so 10 at 9.99 less 10%, with 20% included, has a net of 74.91. Multiplying the unit's net would give 74.90, which is now unexplained.
+- **Should a discount's sign be taken as typed?** It is. A printed discount that's entered as -1.00 is flagged against 1.00, and a fixed discount on a credit line has to be entered as negative. The alternative is to give a discount the sign of its line.
 
 ## Rules that must always hold
 1. A convention matches an invoice only if it reproduces every printed amount to the cent.

@@ -6,7 +6,7 @@ Building needs Python 3.11 or later and a C compiler. Keep the folder main.forei
     stet build
     tmp/main examples/invoices.csv
 
-That prints [this report](examples/report.txt). With no file, it reads standard input. It exits with 0 if nothing is flagged, 1 if something is, and 2 if the input is refused. Allow about 4 seconds for 1,000 invoice lines.
+That prints [this report](examples/report.txt). With no file, it reads standard input. It exits with 0 if nothing is flagged, 1 if something is, and 2 if the input is refused or the report can't be written. Any other code is a crash. Allow 4 to 15 seconds for 1,000 invoice lines. It takes longer with more printed amounts and shorter invoices.
 
 ## The input
 Use one UTF-8 CSV file like [the example](examples/invoices.csv), with commas between cells and numbers such as `1234.50`. Every row has a `supplier`, an `invoice` number and a `kind`:
@@ -56,7 +56,7 @@ The candidates for a flagged invoice are the likely conventions that don't repro
 **Reading,** from the point where the file has been split into rows and cells:
 
 - Every row goes to the one supplier and the one invoice that it names. Which spellings count as the same name is only tested.
-- An invoice has just the lines, the discount and the printed amounts that its rows give, each amount with its own row and step. A number in a cell is read exactly, or the file is refused.
+- An invoice has just the lines, the discount and the printed amounts that its rows give, each amount once, with its own row and step. A number in a cell is read exactly, or the file is refused.
 
 **Judging,** given the amounts that Python computes:
 
@@ -75,7 +75,7 @@ The candidates for a flagged invoice are the likely conventions that don't repro
 The proofs don't cover a run that crashes, and don't say that a good file is accepted. It's checked on every call that Python's answer has the right number of amounts, each in whole cents.
 
 ## What's only tested
-- Python's arithmetic, against cases worked by hand and against a version in exact fractions. That's on generated invoices under every convention, with percentages of up to 6 decimal places and quantities and prices of up to 12.
+- Python's arithmetic, against cases worked by hand and against a version in exact fractions. That's on generated invoices under every convention, with percentages of up to 6 decimal places and quantities and prices of up to 12. That version uses the same formulas, so splitting a gross price is also checked against the same sale priced before tax.
 - Splitting the file into rows and cells, numbering the rows, and accepting good files, on generated spreadsheets with mixed rows, columns and spellings. Which files are refused, and with what message, rests on fixed cases.
 - The rest of the printed report: the tables of conventions, all that's below a flag's first line, the words for BREAKS and DISPUTED, and the counts. These are compared with a plain version of the report on those spreadsheets, which have up to 12 invoices. The layout rests on fixed cases.
 - The built program, on an invoice of 1,000 lines and on a file of 1,400 invoices.
