@@ -1,10 +1,7 @@
 # Notes
 
 ## Open questions about the spec
-- **Should the report warn when a pass rests on thin evidence?** A supplier's only invoice passes if any convention explains it, however much that's worth. So 10,000 at 0.001 can be billed as 100.00 (the unit price rounded up), and 1,000 at 0.005 can show 10.00 of tax in a gross of 5.00 (tax by unit). The alternative is a warning, or not rounding by unit where a price is below a cent.
 - **Should the spaces inside a supplier's name count?** They do, so "Acme Tools" with a doubled or a non-breaking space is a second supplier. Its invoices are judged alone, and one that breaks Acme's convention can pass. The alternative is to treat any run of spaces as one.
-- **Should a discount off the whole invoice also be tried on the subtotal?** It's worked out for each tax rate. A supplier that takes 5% of 30.20 as 1.51 and then shares it between two rates can come out as unexplained. Trying that needs a rule for which rate gets the odd cent.
-- **With `gross/net-first` and tax by unit, is it the unit's tax or its net that's multiplied?** It's the tax, so 10 at 9.99 less 10%, with 20% included, has a net of 74.91. Multiplying the unit's net would give 74.90, which is now unexplained.
 - **Should a discount's sign be taken as typed?** It is. A printed discount that's entered as -1.00 is flagged against 1.00, and a fixed discount on a credit line has to be entered as negative. The alternative is to give a discount the sign of its line.
 
 ## Rules that must always hold
@@ -16,18 +13,23 @@
 6. The arithmetic is exact. Nothing is rounded except where the convention says so.
 7. Nothing that I typed is skipped or guessed at. A file that can't be read in full is refused, with the reason.
 8. A flagged invoice is never shown more wrong amounts than another candidate that gets as far would show.
+9. Under amounts by `discount`, the rates' shares add up to the invoice's discount exactly.
+10. An invoice whose total is more than 1.00 from the unrounded one is always flagged or warned of, and never both.
 
 ## Other rules
 - Supplier names and invoice numbers are compared without case or surrounding spaces, and are shown as first typed. An invoice's rows needn't be together.
 - A file is refused for an unknown heading, a cell that its row has no use for, a repeated subtotal, discount, rate or total row (so also an invoice that's entered twice), or having no invoices.
 - Printed amounts and fixed discounts are whole cents. They and the computed amounts have up to 15 digits before the point. Percentages have up to 6 decimal places, and quantities and prices any number.
 - A credit is rounded as the same charge would be: `down` is toward zero, and `up` and `half-up` are away from it.
-- A gross that isn't whole cents is split exactly. Its tax or its net is then rounded, and the other is what that leaves of the rounded gross. With tax by unit, a line's tax is that of one unit times the quantity.
+- A gross that isn't whole cents is split exactly. Its tax or its net is then rounded, and the other is what that leaves of the rounded gross. With tax by unit, a line's tax is that of one unit times the quantity, even if the net is taken out first.
 - With `tax-down`, the tax is rounded toward zero under both kinds of gross prices, so they give the same amounts.
 - A discount off the whole invoice is worked out for each tax rate, and is then rounded and taxed as a negative line. If a supplier spreads it over the lines, enter it on each line.
+- Under amounts by `discount`, and only there, that discount is the percentage of all the lines together, rounded once. All the cents that the rates' shares leave over, either way, go to the rate whose lines have the largest sum, ignoring its sign, and in a tie to the highest such rate.
 - A line's fixed discount comes off after the line is rounded. With tax by unit, it's taxed as one negative unit.
 - With tax by rate, each rate's amount is rounded before it's taxed. With tax by rate or by invoice, a line's printed tax is that of the line alone, so the lines needn't add up to the total.
 - A summary row for a rate that no line has is expected to be zero.
 - The working goes through the lines, the subtotal, the discount, the rates and the total. Within a row it's the discount, the figure that the prices give, the figure that's rounded, and then the remaining one.
 - How far a convention gets is the number of printed amounts that it reproduces before it diverges.
 - A supplier with no invoice that's explained has no likely convention.
+- An invoice that isn't flagged is warned of if an amount on its total row is more than 1.00 from the unrounded one, either way. That's what amounts by `total`, tax by `display` and `half-up` give, with the prices of the supplier's first likely convention. A warning doesn't change the exit code.
+- A warning lists just the amounts that are more than 1.00 out, in the order of the working for those prices. The closing line counts the invoices that are warned of, if there are any.
