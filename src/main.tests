@@ -334,3 +334,42 @@ test "a supplier that rounds each line's exact net is given that convention" wit
     expect run_command("", input: input) == CommandResult { stdout: expected }
   })
 }
+
+test "a doubled space in a supplier's name doesn't hide a flag" with scenarios {
+  rows = """
+    Acme Tools,A 1,line,3,0.71,,,20,2.13,,
+    Acme Tools,A 1,line,3,0.71,,,20,2.13,,
+    Acme Tools,A 1,line,250,0.0425,,,20,10.63,,
+    Acme Tools,A 1,total,,,,,,14.89,2.98,17.87
+    Acme Tools,A 2,line,1,1.03,,,20,,,
+    Acme Tools,A 2,line,1,1.03,,,20,,,
+    Acme Tools,A 2,total,,,,,,2.06,0.41,2.47
+    Acme Tools,A 3,line,1,2.03,,,20,,,
+    Acme Tools,A 3,line,1,2.03,,,20,,,
+    Acme Tools,A 3,total,,,,,,4.06,0.81,4.87
+    Acme  Tools,A 4,line,3,0.71,,,20,,,
+    Acme  Tools,A 4,line,1,4.18,,,20,,,
+    Acme  Tools,A 4,total,,,,,,6.31,1.27,7.58
+    """
+  expected = """
+    Acme Tools
+      8 conventions are equally likely, and each matches 3 of 4 invoices:
+        prices  amounts by      tax by                  rounding
+        net     discount, line  rate, invoice, display  half-up
+        net     total           rate, invoice           half-up
+
+      Invoice A 4 BREAKS the supplier's convention, but another one reproduces it.
+        Compared with: net prices, amounts by discount, tax by rate, half-up
+        Diverges at: total tax
+          step         row  printed  expected  difference
+          total tax     14     1.27      1.26       +0.01
+          total gross   14     7.58      7.57       +0.01
+        The nearest conventions that reproduce it:
+          prices  amounts by  tax by  rounding
+          net     discount    line    half-up
+          net     discount    rate    up
+
+    4 invoices checked, 1 flagged.
+    """
+  expect_report(rows, expected)
+}
