@@ -1,5 +1,6 @@
 // A slow, plain version of the report, written from README.md and NOTES.md. It takes its amounts
 // from Python and its list of conventions from the program, and shares no other code with it.
+import printf
 import ./arithmetic { Arithmetic }
 import ./books { Supplier }
 import ./convention { Convention }
@@ -159,8 +160,10 @@ pub fn expected(suppliers: [Supplier]) -> (Int, List<Text>) {
   unexplained = lines.count(line => line.contains("UNEXPLAINED"))
   aside = if unexplained > 0 { " ({unexplained} unexplained)" } else { "" }
   lines.push("{checked.with_noun("invoice")} checked, {flagged} flagged{aside}.")
-  (min(flagged, 1), lines)
+  (min(flagged, 1), lines.map(line => single_spaced(printf.replace_control_chars(line))))
 }
+
+fn single_spaced(line: Str) -> Text { line.words().list().join(" ") }
 
 // Returns the conventions that a row of a table stands for. Any other line stands for none.
 fn covered_by(line: Str) -> List<Int> {
@@ -177,7 +180,7 @@ fn covered_by(line: Str) -> List<Int> {
 // Drops a report's blank lines and extra spaces, and lists what each table of conventions covers.
 pub fn without_layout(report: Str) -> List<Text> {
   var lines = List<Text>(), covered = List<Int>()
-  for line in report.lines().map(line => line.words().list().join(" ")) {
+  for line in report.lines().map(line => single_spaced(line)) {
     if line == "prices amounts by tax by rounding" { continue }
     in_row = covered_by(line)
     covered.extend(in_row)

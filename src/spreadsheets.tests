@@ -12,14 +12,23 @@ type Content = line(Line) | subtotal | discount(DiscountPercent) | rate(Percent)
 // One row, before it's written out. It's in the invoice with this number, of this supplier.
 data Entry { supplier: Size, number: Size, content: Content, amounts: List<(Figure, Money)> }
 
-// Each supplier and each number has several spellings. "1" and "01" are different invoices.
+// Each supplier and each number has several spellings. "1" and "01" are different invoices, and a
+// name without its space is another name.
 const supplier_names: List<List<Text>> = [
   ["Acme", "ACME", "acme"],
   ["Café, \"Le\" Coin", "CAFÉ, \"LE\" COIN", "Cafe\u{301}, \"Le\" Coin"],
   ["Acme Tools", "acme tools"],
+  ["AcmeTools"],
 ]
 
-const invoice_numbers: List<List<Text>> = [["1"], ["01"], ["A-1", "a-1"], ["A1", "a1"]]
+const invoice_numbers: List<List<Text>> = [
+  ["1"],
+  ["01"],
+  ["A-1", "a-1"],
+  ["A1", "a1"],
+  ["A 1", "a 1"],
+]
+
 const rates: List<Percent> = [0, 5, 8.875, 20]
 const discounts: List<DiscountPercent> = [0, 0, 10, 12.345678]
 
@@ -29,6 +38,27 @@ const headings: List<Text> = [
 ]
 
 fn pick<T: Copy>(edit rng: Rng, items: [T]) -> T { items[rng.below(items.size)] }
+
+// These are all of Unicode's white space.
+const white_space = "\t\n\u{b}\u{c}\r \u{85}\u{a0}\u{1680}\u{2000}\u{2001}\u{2002}\u{2003}\u{2004}"
+  + "\u{2005}\u{2006}\u{2007}\u{2008}\u{2009}\u{200a}\u{2028}\u{2029}\u{202f}\u{205f}\u{3000}"
+
+fn draw_gap(edit rng: Rng) -> Text {
+  var gap = ""
+  for _ in 0..rng.between(1, 3) {
+    gap.push_char(if rng.chance(0.5) { ' ' } else { pick(edit rng, white_space.char_list()) })
+  }
+
+  gap
+}
+
+// Picks a spelling, and types each of its spaces as any run of white space.
+fn draw_name(edit rng: Rng, spellings: [Text]) -> Text {
+  words = pick(edit rng, spellings).split(' ').map(word => Text(word))
+  var name = words[0]
+  for word in words[1..] { name.add(draw_gap(edit rng) + word) }
+  name
+}
 
 fn draw_line(edit rng: Rng) -> Line {
   discount_percent = pick(edit rng, discounts)
@@ -96,12 +126,17 @@ fn draw_invoice(edit rng: Rng, supplier: Size, number: Size, how: Convention) ->
   entries
 }
 
+// Returns from 1 to `most` different indexes into a list of this size.
+fn draw_indexes(edit rng: Rng, size: Size, most: Size) -> List<Size> {
+  rng.sample(List.filled_by(size, index => Size(index)), rng.between(1, most))
+}
+
 // Returns the rows of all the suppliers, mixed together.
 fn draw_entries(edit rng: Rng) -> List<Entry> {
   var entries = List<Entry>()
-  for supplier in 0..rng.between(1, supplier_names.size) {
+  for supplier in draw_indexes(edit rng, supplier_names.size, 3) {
     usual = pick(edit rng, convention.all())
-    for number in 0..rng.between(1, invoice_numbers.size) {
+    for number in draw_indexes(edit rng, invoice_numbers.size, 4) {
       how = if rng.chance(0.3) { pick(edit rng, convention.all()) } else { usual }
       entries.append(draw_invoice(edit rng, supplier, number, how))
     }
@@ -113,8 +148,8 @@ fn draw_entries(edit rng: Rng) -> List<Entry> {
 
 fn cells_of(edit rng: Rng, entry: Entry) -> Map<Text, Text> {
   var cells = Map<Text, Text>()
-  cells["supplier"] = pick(edit rng, supplier_names[entry.supplier])
-  cells["invoice"] = pick(edit rng, invoice_numbers[entry.number])
+  cells["supplier"] = draw_name(edit rng, supplier_names[entry.supplier])
+  cells["invoice"] = draw_name(edit rng, invoice_numbers[entry.number])
   cells["description"] = Text(pick(edit rng, ["", "5\" bolts, zinc", "two\nlines", "12.50"]))
   sign = pick(edit rng, ["", "%"])
   match entry.content {
@@ -147,7 +182,7 @@ fn cells_of(edit rng: Rng, entry: Entry) -> Map<Text, Text> {
 
 fn csv_cell(edit rng: Rng, text: Str) -> Text {
   padded = if rng.chance(0.2) { " {text} " } else { Text(text) }
-  needs_quotes = text.has(',') or text.has('"') or text.has('\n')
+  needs_quotes = text.has(',') or text.has('"') or text.has('\n') or text.has('\r')
   if needs_quotes or rng.chance(0.1) { "\"{padded.replace("\"", "\"\"")}\"" } else { padded }
 }
 
