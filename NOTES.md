@@ -1,7 +1,6 @@
 # Notes
 
 ## Open questions about the spec
-- **Should the spaces inside a supplier's name count?** They do, so "Acme Tools" with a doubled or a non-breaking space is a second supplier. Its invoices are judged alone, and one that breaks Acme's convention can pass. The alternative is to treat any run of spaces as one.
 - **Should a discount's sign be taken as typed?** It is. A printed discount that's entered as -1.00 is flagged against 1.00, and a fixed discount on a credit line has to be entered as negative. The alternative is to give a discount the sign of its line.
 
 ## Rules that must always hold
@@ -15,9 +14,10 @@
 8. A flagged invoice is never shown more wrong amounts than another candidate that gets as far would show.
 9. Under amounts by `discount`, the rates' shares add up to the invoice's discount exactly.
 10. An invoice whose total is more than 1.00 from the unrounded one is always flagged or warned of, and never both.
+11. A doubled space never changes a verdict.
 
 ## Other rules
-- Supplier names and invoice numbers are compared without case or surrounding spaces, and are shown as first typed. An invoice's rows needn't be together.
+- Supplier names and invoice numbers are compared without case or surrounding spaces, and are shown as first typed. Inside one, any run of white space counts as one space, so "AcmeTools" is still another name. An invoice's rows needn't be together.
 - A file is refused for an unknown heading, a cell that its row has no use for, a repeated subtotal, discount, rate or total row (so also an invoice that's entered twice), or having no invoices.
 - Printed amounts and fixed discounts are whole cents. They and the computed amounts have up to 15 digits before the point. Percentages have up to 6 decimal places, and quantities and prices any number.
 - A credit is rounded as the same charge would be: `down` is toward zero, and `up` and `half-up` are away from it.

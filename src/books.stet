@@ -59,13 +59,16 @@ fn read_supplier(rows: [Row]) -> Supplier {
   Supplier { name: rows[0].cells[:supplier], invoices: grouped(rows, :invoice).map(read_invoice) }
 }
 
-fn name_key_in(row: Row, column: Column) -> Text? {
-  claim result == row.cells.get(column).map(name => unicode.name_key(name))
+// Case doesn't count, and any run of white space is one space.
+fn name_key(name: Str) -> Text { unicode.name_key(unicode.words(name).join(" ")) }
 
-  unicode.name_key(try row.cells.get(column))
+fn name_key_in(row: Row, column: Column) -> Text? {
+  claim result == row.cells.get(column).map(name => name_key(name))
+
+  name_key(try row.cells.get(column))
 }
 
-// Returns the rows for each name in this column, whatever its case. No group is empty.
+// Returns the rows for each name in this column, however it's spelled. No group is empty.
 fn grouped(rows: [Row], column: Column) -> List<List<Row>> {
   claim succeeds == every row in rows { row.cells.has(column) }
 
