@@ -125,13 +125,13 @@ test "input that can't be checked in full gives a reason, and no report" with sc
   })
 }
 
-// Expects the tool to flag something in these rows, and to print exactly this report.
-fn expect_report(rows: Str, expected: Str) {
+// Expects the tool to print exactly this report on these rows, and by default to flag something.
+fn expect_report(rows: Str, expected: Str, exit_code: u8 = 1) {
   headings = "supplier,invoice,kind,quantity,unit_price,discount_percent,discount_amount,"
     + "tax_rate,net,tax,gross"
   with_tool(() => {
     write_file("in.csv", "{headings}\n{rows}\n")
-    expect run_command("in.csv") == CommandResult { exit_code: 1, stdout: "{expected}\n" }
+    expect run_command("in.csv") == CommandResult { exit_code, stdout: "{expected}\n" }
   })
 }
 
@@ -370,6 +370,62 @@ test "a doubled space in a supplier's name doesn't hide a flag" with scenarios {
           net     discount    rate    up
 
     4 invoices checked, 1 flagged.
+    """
+  expect_report(rows, expected)
+}
+
+test "a right discount passes with either sign, on a charge or a credit" with scenarios {
+  rows = """
+    Birch,1,line,1,10,10,-1,20,9,,
+    Birch,1,total,,,,,,9,1.8,10.8
+    Birch,2,line,1,10,,,20,,,
+    Birch,2,discount,,,10,-1,,,,
+    Birch,2,total,,,,,,9,1.8,10.8
+    Birch,3,line,1,10,,-1,20,9,,
+    Birch,3,total,,,,,,9,1.8,10.8
+    Birch,4,line,-1,10,10,1,20,-9,,
+    Birch,4,line,1,-10,,1,20,-9,,
+    Birch,4,line,-1,-10,,-1,20,9,,
+    Birch,4,total,,,,,,-9,-1.8,-10.8
+    """
+  expected = """
+    Birch
+      100 conventions are equally likely, and each matches 4 of 4 invoices:
+        prices  amounts by  tax by  rounding
+        net     any         any     any
+
+    4 invoices checked, 0 flagged.
+    """
+  expect_report(rows, expected, exit_code: 0)
+}
+
+test "a wrong discount is flagged whatever its sign, and is shown without it" with scenarios {
+  rows = """
+    Cedar,1,line,1,10,,-1,20,11,,
+    Cedar,1,total,,,,,,11,2.2,13.2
+    Cedar,2,line,-1,10,10,-1.5,20,-9,,
+    Cedar,2,total,,,,,,-9,-1.8,-10.8
+    """
+  expected = """
+    Cedar
+      No likely convention, since none matches any invoice.
+
+      Invoice 1 is UNEXPLAINED: no convention reproduces it.
+        Compared with: net prices, amounts by unit, tax by unit, half-up
+        Diverges at: line 1 net
+          step         row  printed  expected  difference
+          line 1 net     2    11.00      9.00       +2.00
+          total net      3    11.00      9.00       +2.00
+          total tax      3     2.20      1.80       +0.40
+          total gross    3    13.20     10.80       +2.40
+
+      Invoice 2 is UNEXPLAINED: no convention reproduces it.
+        Compared with: net prices, amounts by unit, tax by unit, half-up
+        Diverges at: line 1 discount
+          step             row  printed  expected  difference
+          line 1 discount    4     1.50      1.00       +0.50
+
+    2 invoices checked, 2 flagged (2 unexplained).
     """
   expect_report(rows, expected)
 }
