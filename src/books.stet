@@ -1,6 +1,6 @@
 // Puts the spreadsheet's rows together as each supplier's invoices.
 import unicode
-import ./invoice { Figure, Invoice, Line, Part, Printed, Step, Terms }
+import ./invoice { Figure, Invoice, Line, Money, Part, Printed, Step, Terms }
 import ./sheet { Column, Row }
 
 pub data Supplier { name: Text, invoices: List<Invoice> }
@@ -111,12 +111,15 @@ spec fn prints(row: Row, figure: Figure) -> Bool {
   row.cells.has(column_for(figure)) and (figure != :discount or row.cells.has(:discount_percent))
 }
 
-// This is one of the row's printed amounts, as it was typed.
+spec fn unsigned_cents(amount: Money) -> Int { max(amount.units, -amount.units) }
+
+// This is one of the row's printed amounts, as it was typed, except that a discount has no sign.
 spec fn is_amount_in(amount: Printed, row: Row) -> Bool {
   amount.row == row.number
     and prints(row, amount.step.figure)
     and row.money_in(column_for(amount.step.figure)) returns some(typed)
-    and amount.amount == typed
+    and amount.amount.units
+      == if amount.step.figure is :discount { unsigned_cents(typed) } else { typed.units }
 }
 
 spec fn is_line_in(line: Line, row: Row) -> Bool {
@@ -130,7 +133,7 @@ spec fn is_line_in(line: Line, row: Row) -> Bool {
     and row.discount_percent() returns percent
     and line.discount_percent == (percent else 0)
     and row.money_in(:discount_amount) returns fixed
-    and line.fixed_discount == if percent is none { fixed else 0 } else { 0 }
+    and line.fixed_discount.units == if percent is none { unsigned_cents(fixed else 0) } else { 0 }
 }
 
 // `lines_above` is the number of the invoice's lines that come before this row.

@@ -117,7 +117,9 @@ fn draw_invoice(edit rng: Rng, supplier: Size, number: Size, how: Convention) ->
     var amounts = List<(Figure, Money)>()
     for place, right in Arithmetic.recompute(terms, steps, [how])[0] {
       mistake = if rng.chance(0.05) { pick(edit rng, [-1, 1, 900]) } else { 0 }
-      amounts.push((steps[place].figure, Money.units(right.units + mistake)))
+      figure = steps[place].figure
+      cents = right.units + mistake
+      amounts.push((figure, Money.units(if figure is :discount { cents.abs() } else { cents })))
     }
 
     entries.push(Entry { supplier, number, content, amounts })
@@ -175,6 +177,10 @@ fn cells_of(edit rng: Rng, entry: Entry) -> Map<Text, Text> {
 
   for (figure, amount) in entry.amounts {
     cells[if figure is :discount { "discount_amount" } else { figure.name }] = "{amount}"
+  }
+
+  if edit cells.get("discount_amount") is some(discount) {
+    discount = "{pick(edit rng, ["", "-"])}{discount}"
   }
 
   cells
