@@ -1,7 +1,7 @@
 # Notes
 
 ## Open questions about the spec
-- **Should a discount's sign be taken as typed?** It is. A printed discount that's entered as -1.00 is flagged against 1.00, and a fixed discount on a credit line has to be entered as negative. The alternative is to give a discount the sign of its line.
+There are none.
 
 ## Rules that must always hold
 1. A convention matches an invoice only if it reproduces every printed amount to the cent.
@@ -14,7 +14,7 @@
 8. A flagged invoice is never shown more wrong amounts than another candidate that gets as far would show.
 9. Under amounts by `discount`, the rates' shares add up to the invoice's discount exactly.
 10. An invoice whose total is more than 1.00 from the unrounded one is always flagged or warned of, and never both.
-11. A doubled space never changes a verdict.
+11. A doubled space, or the sign of a `discount_amount`, never changes a verdict.
 
 ## Other rules
 - Supplier names and invoice numbers are compared without case or surrounding spaces, and are shown as first typed. Inside one, any run of white space counts as one space, so "AcmeTools" is still another name. An invoice's rows needn't be together.
@@ -25,7 +25,8 @@
 - With `tax-down`, the tax is rounded toward zero under both kinds of gross prices, so they give the same amounts.
 - A discount off the whole invoice is worked out for each tax rate, and is then rounded and taxed as a negative line. If a supplier spreads it over the lines, enter it on each line.
 - Under amounts by `discount`, and only there, that discount is the percentage of all the lines together, rounded once. All the cents that the rates' shares leave over, either way, go to the rate whose lines have the largest sum, ignoring its sign, and in a tie to the highest such rate.
-- A line's fixed discount comes off after the line is rounded. With tax by unit, it's taxed as one negative unit.
+- A fixed discount is added to a line whose quantity times unit price is below zero, and is taken off any other. That's done after the line is rounded. With tax by unit, it's taxed as a unit of its own.
+- A printed discount and its expected amount are compared, and shown, without their signs. The difference is the one less the other.
 - With tax by rate, each rate's amount is rounded before it's taxed. With tax by rate or by invoice, a line's printed tax is that of the line alone, so the lines needn't add up to the total.
 - A summary row for a rate that no line has is expected to be zero.
 - The working goes through the lines, the subtotal, the discount, the rates and the total. Within a row it's the discount, the figure that the prices give, the figure that's rounded, and then the remaining one.

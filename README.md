@@ -19,7 +19,7 @@ Use one UTF-8 CSV file like [the example](examples/invoices.csv), with commas be
 | `rate` | `tax_rate`, for a row of the tax summary | `net`, `tax`, `gross` |
 | `total` | everything | `net`, `tax`, `gross` |
 
-An invoice needs a line and a total. Leave blank whatever it doesn't print. If its prices include tax, its line amounts go under `gross`. Enter a fixed discount off the whole invoice as a line with a negative price. Columns named `date`, `description` and `note` are ignored, and unused ones can be left out.
+An invoice needs a line and a total. Leave blank whatever it doesn't print. If its prices include tax, its line amounts go under `gross`. The sign of a `discount_amount` doesn't count, and every other sign does. Enter a fixed discount off the whole invoice as a line with a negative price. Columns named `date`, `description` and `note` are ignored, and unused ones can be left out.
 
 ## The conventions
 A convention is one choice from each of these:
@@ -56,7 +56,7 @@ The candidates for a flagged invoice are the likely conventions that don't repro
 **Reading,** from the point where the file has been split into rows and cells:
 
 - Every row goes to the one supplier and the one invoice that it names. Which spellings count as the same name is only tested.
-- An invoice has just the lines, the discount and the printed amounts that its rows give, each amount once, with its own row and step. A number in a cell is read exactly, or the file is refused.
+- An invoice has just the lines, the discount and the printed amounts that its rows give, each amount once, with its own row and step. A number in a cell is read exactly, or the file is refused. Only the sign of a `discount_amount` is dropped, so it can't change a verdict.
 
 **Judging,** given the amounts that Python computes:
 

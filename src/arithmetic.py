@@ -41,7 +41,7 @@ class Charge(NamedTuple):
     rate: Decimal
     quantity: Decimal
     unit_price: Decimal  # after the percentage discount
-    fixed_discount: Decimal
+    fixed_discount: Decimal  # negative on a credit
     amount: Decimal
     discount: Decimal
 
@@ -49,7 +49,7 @@ class Charge(NamedTuple):
 class Figures(NamedTuple):
     """What's printed for one part of an invoice. The fields are named for the cases of Figure."""
 
-    discount: Decimal
+    discount: Decimal  # without its sign
     net: Decimal
     tax: Decimal
     gross: Decimal
@@ -89,8 +89,9 @@ class Calculator:
             case AmountsBy.total:
                 full, amount = quantity * price, quantity * unit_price
 
-        amount -= line.fixed_discount
-        return Charge(line.tax_rate, quantity, unit_price, line.fixed_discount, amount, full - amount)
+        fixed_discount = -line.fixed_discount if quantity * price < 0 else line.fixed_discount
+        amount -= fixed_discount
+        return Charge(line.tax_rate, quantity, unit_price, fixed_discount, amount, full - amount)
 
     def discount_charge(self, rate, amount, percent):
         discount = amount * percent * CENT
@@ -124,7 +125,7 @@ class Calculator:
 
     def figures(self, charges):
         """Returns what's printed for these charges together."""
-        discount = self.cents(sum((charge.discount for charge in charges), ZERO))
+        discount = abs(self.cents(sum((charge.discount for charge in charges), ZERO)))
         amounts = amounts_by_rate(charges)
         match self.tax_by:
             case TaxBy.unit:

@@ -129,3 +129,16 @@ test "a net that's taken out first is rounded from the exact net" {
   how = Convention { ..plain, prices: :gross_net_first, amounts_by: :total, tax_by }
   expect totals(lines, how) == "20.68 4.13 24.81"
 }
+
+test "a fixed discount is only added if quantity times price is below zero, however slightly" {
+  (quantity, unit_price, expected) = each(
+    ("-1", "10", "-9.00 -1.80 -10.80"),
+    ("1", "-10", "-9.00 -1.80 -10.80"),
+    ("-1", "-10", "9.00 1.80 10.80"),
+    ("-1", "0.001", "1.00 0.20 1.20"),
+    ("-1", "0", "-1.00 -0.20 -1.20"),
+    ("-0", "10", "-1.00 -0.20 -1.20"),
+  )
+  line = Line { quantity, unit_price, tax_rate: 20, fixed_discount: 1 }
+  expect totals([line], Convention { ..plain, tax_by: each(convention.TaxBy.all) }) == expected
+}

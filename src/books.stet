@@ -1,6 +1,6 @@
 // Puts the spreadsheet's rows together as each supplier's invoices.
 import unicode
-import ./invoice { Figure, Invoice, Line, Money, Part, Printed, Step, Terms }
+import ./invoice { Discount, Figure, Invoice, Line, Money, Part, Printed, Step, Terms }
 import ./sheet { Column, Row }
 
 pub data Supplier { name: Text, invoices: List<Invoice> }
@@ -273,10 +273,16 @@ fn has_fixed_discount(row: Row) -> Bool {
   row.cells.has(:discount_amount) and not row.cells.has(:discount_percent)
 }
 
+fn without_sign(amount: Money) -> Discount {
+  claim result.units == unsigned_cents(amount)
+
+  amount.abs()
+}
+
 fn line_in(row: Row) -> Line {
   claim if succeeds { is_line_in(result, row) }
 
-  discount_amount = row.money_in(:discount_amount) else 0
+  discount_amount = without_sign(row.money_in(:discount_amount) else 0)
   Line {
     quantity: row.number_in(:quantity) else fail row.missing(:quantity),
     unit_price: row.number_in(:unit_price) else fail row.missing(:unit_price),
@@ -303,7 +309,8 @@ fn printed_in(row: Row, part: Part) -> List<Printed> {
   var printed = List<Printed>()
   for figure in Figure.all {
     if figure is :discount and has_fixed_discount(row) { continue }
-    if row.money_in(column_for(figure)) is some(amount) {
+    if row.money_in(column_for(figure)) is some(typed) {
+      amount: Money = if figure is :discount { without_sign(typed) } else { typed }
       printed.push(Printed { step: Step { part, figure }, amount, row: row.number })
     }
   }

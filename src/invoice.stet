@@ -5,6 +5,9 @@ pub type Cents = Decimal(2)
 // The range leaves room to subtract any amount from any other.
 pub type Money = Cents where -1_000_000_000_000_000 < it < 1_000_000_000_000_000
 
+// Invoices print a discount with either sign, so only its size is kept.
+pub type Discount = Money where 0 <= it
+
 pub type SixPlaces = Decimal(6)
 pub type Percent = SixPlaces where 0 <= it
 pub type DiscountPercent = SixPlaces where 0 <= it <= 100
@@ -26,7 +29,7 @@ pub data Line {
   unit_price: Number,
   tax_rate: Percent,
   discount_percent: DiscountPercent = 0,
-  fixed_discount: Money = 0,  // This comes off the whole line.
+  fixed_discount: Discount = 0,  // This comes off the whole line, or is added to a credit.
 }
 
 // All that an invoice's amounts are worked out from.

@@ -107,7 +107,8 @@ fn line_entry(line: Line, how: Convention) -> Entry {
   quantity = read_number(line.quantity)
   price = read_number(line.unit_price).times(fraction(100))
   unit = less(price, line.discount_percent)
-  fixed = fraction(line.fixed_discount.units)
+  is_credit = quantity.times(price).numerator.negative
+  fixed = fraction(if is_credit { -line.fixed_discount.units } else { line.fixed_discount.units })
   amount = line_amount(quantity, price, line.discount_percent, how).minus(fixed)
   Entry {
     rate: line.tax_rate,
@@ -188,7 +189,7 @@ fn figures(entries: [Entry], how: Convention) -> List<Int> {
   }
 
   [
-    whole_cents(sum_of(entries, entry => entry.discount), how),
+    whole_cents(sum_of(entries, entry => entry.discount), how).abs(),
     whole_cents(net, how),
     whole_cents(tax, how, :down),
     whole_cents(gross, how),
@@ -282,7 +283,7 @@ fn draw_line(edit rng: Rng, rates: [Percent]) -> Line {
     unit_price: draw_number(edit rng, 9),
     tax_rate: rates[rng.below(rates.size)],
     discount_percent: DiscountPercent.units(draw_millionths(edit rng, 100)),
-    fixed_discount: Money.units(rng.between(-100_000, 100_000) * rng.below(2)),
+    fixed_discount: Money.units(rng.between(0, 100_000) * rng.below(2)),
   }
 }
 
