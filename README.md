@@ -31,6 +31,8 @@ A convention is one choice from each of these:
 | tax by | Tax is rounded for each `unit`, `line` or `rate`, once for the `invoice`, or only for `display`, as in a spreadsheet, whose net and tax needn't add up to its gross. |
 | rounding | `half-up`, `half-even`, `down`, `up`, or `tax-down`, where all but tax is half up. |
 
+A discount off the whole invoice is worked out for each tax rate. Under amounts by `discount`, it's the percentage of all the lines together, rounded once, and the cents that the rates' shares leave over go to the rate whose lines have the largest sum. A supplier who puts the odd cent elsewhere can still be flagged.
+
 Cash rounding (to 0.05), tax on tax and currencies without cents aren't tried, so expect such invoices to come out as unexplained.
 
 ## The report

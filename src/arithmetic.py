@@ -93,11 +93,19 @@ class Calculator:
         amount -= fixed_discount
         return Charge(line.tax_rate, quantity, unit_price, fixed_discount, amount, full - amount)
 
-    def discount_charge(self, rate, amount, percent):
-        discount = amount * percent * CENT
+    def discount_charges(self, lines, percent):
+        """Returns each tax rate's share of a discount off the whole invoice."""
+        amounts = amounts_by_rate(lines)
+        shares = {rate: amount * percent * CENT for rate, amount in amounts.items()}
+        exact_discount = sum(shares.values(), ZERO)
         if self.amounts_by is not AmountsBy.total:
-            discount = self.cents(discount)
-        return Charge(rate, ONE, -discount, ZERO, -discount, discount)
+            shares = {rate: self.cents(share) for rate, share in shares.items()}
+
+        if self.amounts_by is AmountsBy.discount:
+            largest = max(amounts, key=lambda rate: (abs(amounts[rate]), rate))
+            shares[largest] += self.cents(exact_discount) - sum(shares.values(), ZERO)
+
+        return [Charge(rate, ONE, -share, ZERO, -share, share) for rate, share in shares.items()]
 
     def exact_tax(self, amounts):
         """Returns a numerator and a denominator, given the amount at each rate."""
@@ -159,11 +167,7 @@ class Calculator:
     def work_out(self, terms, parts):
         """Returns the figures for each of these parts."""
         lines = [self.line_charge(line) for line in terms.lines]
-        discounts = [
-            self.discount_charge(rate, amount, terms.discount_percent)
-            for rate, amount in amounts_by_rate(lines).items()
-            if terms.discount_percent
-        ]
+        discounts = self.discount_charges(lines, terms.discount_percent) if terms.discount_percent else []
 
         def charges_in(part):
             match part:

@@ -1,5 +1,5 @@
 // These tests call the real Python. Their answers were worked out by hand.
-import ./invoice { Figure, Line, Part }
+import ./invoice { Figure, Line, Part, Percent }
 
 const plain = Convention { prices: :net, amounts_by: :line, tax_by: :line, rounding: :half_up }
 
@@ -141,4 +141,32 @@ test "a fixed discount is only added if quantity times price is below zero, howe
   )
   line = Line { quantity, unit_price, tax_rate: 20, fixed_discount: 1 }
   expect totals([line], Convention { ..plain, tax_by: each(convention.TaxBy.all) }) == expected
+}
+
+// Returns each line's net, less its share of 5% off the invoice. Each line has a rate of its own.
+fn nets_after_discount(prices: [(Str, Percent)], how: Convention) -> Text {
+  lines = prices.map(((price, tax_rate)) => Line { quantity: "1", unit_price: price, tax_rate })
+  terms = Terms { lines, discount_percent: 5 }
+  lines.map(line => amounts(terms, :rate(line.tax_rate), [:net], how)).join(" ")
+}
+
+test "a shared discount's odd cents go to the largest sum, and in a tie to the highest rate" {
+  how = Convention { ..plain, amounts_by: :discount }
+
+  // The shares are 0.51 and 1.01, which is a cent more than 1.51.
+  expect nets_after_discount([("10.10", 20), ("20.10", 5)], how) == "9.59 19.10"
+
+  // The shares are 0.50 each, which is two cents less than 2.02.
+  expect nets_after_discount([("10.08", 5), ("10.08", 20), ("10.08", 0), ("10.08", 7)], how)
+    == "9.58 9.56 9.58 9.58"
+
+  // The shares come to 0.40, which is a cent less than 0.41. The credit ties with the first line.
+  expect nets_after_discount([("10.05", 5), ("-10.05", 7), ("4.08", 20), ("4.08", 0)], how)
+    == "9.55 -9.56 3.88 3.88"
+}
+
+test "only amounts by discount moves a cent between the rates" {
+  how = Convention { ..plain, amounts_by: each(:unit, :line, :total) }
+  expected = if how.amounts_by is :total { "9.60 19.10" } else { "9.59 19.09" }
+  expect nets_after_discount([("10.10", 20), ("20.10", 5)], how) == expected
 }

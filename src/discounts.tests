@@ -1,7 +1,9 @@
 // What a discount has to do to an invoice. These tests don't repeat Python's formulas.
 import ./arithmetic { Arithmetic }
 import ./invoice { DiscountPercent, Figure, Line, Money, Part, Percent, Step, Terms }
-import ./convention
+import ./convention { Convention }
+
+const all_conventions = convention.all()
 
 type Quantity = Int where 1 <= it <= 20
 type Mills = Int where 1 <= it <= 20_000
@@ -42,8 +44,12 @@ fn terms_of(items: [Item], percent_off: WholePercent = 0) -> Terms {
 }
 
 // Returns the amounts at these steps under each convention, in cents.
-fn cents(terms: Terms, steps: [Step]) -> List<List<Int>> {
-  Arithmetic.recompute(terms, steps, convention.all()).map(row => row.map(amount => amount.units))
+fn cents(
+  terms: Terms,
+  steps: [Step],
+  conventions: [Convention] = all_conventions,
+) -> List<List<Int>> {
+  Arithmetic.recompute(terms, steps, conventions).map(row => row.map(amount => amount.units))
 }
 
 test "a credit note undoes its invoice, and shows the same discounts" (
@@ -73,5 +79,23 @@ test "a fixed discount makes a charge or a credit smaller by just that much" (it
   expected = if item.is_returned == item.is_refund { left } else { -left }
   for amounts in cents(terms_of([plain]), [Step { part: :total, figure: :gross }]) {
     expect amounts == [expected]
+  }
+}
+
+test "under amounts by discount, the rates' shares add up to the discount on the subtotal" (
+  items: Items,
+  percent_off: WholePercent,
+) {
+  set_time_limit(120s)
+  for how in all_conventions.filter(how => how.amounts_by is :discount) {
+    figure: Figure = if how.prices is :net { :net } else { :gross }
+    steps = [Step { part: :discount, figure: :discount }, Step { part: :subtotal, figure }]
+      + Rate.all.map(rate => Step { part: :rate(rate.percent), figure })
+    amounts = cents(terms_of(items, percent_off), steps, [how])[0]
+    (discount, subtotal) = (amounts[0], amounts[1])
+    expect subtotal - amounts[2..].sum() == discount * subtotal.sign()
+
+    // It's rounded once, so it's less than a cent from the exact one.
+    expect (discount * 100 - subtotal.abs() * percent_off).abs() < 100
   }
 }

@@ -429,3 +429,56 @@ test "a wrong discount is flagged whatever its sign, and is shown without it" wi
     """
   expect_report(rows, expected)
 }
+
+test "a discount on the subtotal is shared between the rates" with scenarios {
+  rows = """
+    Dale,1,line,1,10.1,,,20,,,
+    Dale,1,line,1,20.1,,,5,,,
+    Dale,1,subtotal,,,,,,30.2,,
+    Dale,1,discount,,,5,1.51,,,,
+    Dale,1,rate,,,,,5,19.1,0.96,
+    Dale,1,rate,,,,,20,9.59,1.92,
+    Dale,1,total,,,,,,28.69,2.88,31.57
+    """
+  expected = """
+    Dale
+      6 conventions are equally likely, and each matches 1 of 1 invoice:
+        prices  amounts by  tax by            rounding
+        net     discount    unit, line        half-up
+        net     discount    rate              half-up, up
+        net     discount    invoice, display  up
+
+    1 invoice checked, 0 flagged.
+    """
+  expect_report(rows, expected, exit_code: 0)
+}
+
+test "the odd cent goes to the highest rate in a tie, or to a larger credit" with scenarios {
+  rows = """
+    Eden Farm,E 1,line,1,10.08,,,5,,,
+    Eden Farm,E 1,line,1,10.08,,,20,,,
+    Eden Farm,E 1,discount,,,5,1.01,,,,
+    Eden Farm,E 1,rate,,,,,5,9.58,,
+    Eden Farm,E 1,rate,,,,,20,9.57,,
+    Eden\u{a0}Farm,e \t1,total,,,,,,19.15,,
+    Eden Farm,E 2,line,1,10.08,,,20,,,
+    Eden Farm,E 2,line,-1,30.08,,,5,,,
+    Eden Farm,E 2,line,1,5.08,,,0,,,
+    Eden Farm,E 2,line,1,2.08,,,10,,,
+    Eden Farm,E 2,discount,,,5,0.64,,,,
+    EDEN \u{a0} farm,E\u{a0}2,rate,,,,,0,4.83,,
+    EDEN \u{a0} farm,E\u{a0}2,rate,,,,,5,-28.59,,
+    EDEN \u{a0} farm,E\u{a0}2,rate,,,,,10,1.98,,
+    EDEN \u{a0} farm,E\u{a0}2,rate,,,,,20,9.58,,
+    Eden Farm,E 2,total,,,,,,-12.2,,
+    """
+  expected = """
+    Eden Farm
+      15 conventions are equally likely, and each matches 2 of 2 invoices:
+        prices  amounts by  tax by  rounding
+        net     discount    any     half-up, half-even, tax-down
+
+    2 invoices checked, 0 flagged.
+    """
+  expect_report(rows, expected, exit_code: 0)
+}

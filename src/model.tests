@@ -127,10 +127,22 @@ fn by_rate(entries: [Entry]) -> List<(Percent, Fraction)> {
   })
 }
 
+// Under amounts by discount, one rate gets what the others leave of the discount on all the lines.
+fn share_of(rate: Percent, lines: [Entry], percent: DiscountPercent, how: Convention) -> Fraction {
+  exact = off(sum_of(lines.filter(line => line.rate == rate), line => line.amount), percent)
+  if how.amounts_by is :total { return exact }
+  if how.amounts_by is not :discount { return round(exact, how) }
+
+  in_order =
+    by_rate(lines).sorted_by(((at, amount)) => (-whole_cents(amount, how).abs(), -at.units))
+  if rate != in_order[0].0 { return round(exact, how) }
+  whole = round(off(sum_of(lines, line => line.amount), percent), how)
+  whole.minus(sum_of(in_order[1..], ((_, amount)) => round(off(amount, percent), how)))
+}
+
 fn discount_entries(lines: [Entry], percent: DiscountPercent, how: Convention) -> List<Entry> {
-  by_rate(lines).map(((rate, amount)) => {
-    exact = off(amount, percent)
-    discount = if how.amounts_by is :total { exact } else { round(exact, how) }
+  by_rate(lines).map(((rate, _)) => {
+    discount = share_of(rate, lines, percent, how)
     credit = discount.negated()
     Entry {
       rate,
