@@ -1,6 +1,8 @@
-// Decides which conventions a supplier is likely to follow, and which of its invoices to flag.
-import ./convention { Convention }
-import ./trial { Trial }
+// Decides which conventions a supplier is likely to follow, and which of its invoices to flag or
+// warn of.
+import ./convention { Convention, is_listed_before }
+import ./trial { Difference, Trial }
+import ./warning { has_large_rounding, large_differences }
 
 spec fn reproduced(trials: [Trial], how: Convention) -> Int {
   trials.count(trial => trial.is_reproduced_by(how))
@@ -64,8 +66,32 @@ fn reason_to_flag(trial: Trial, likely: [Convention]) -> Reason? {
   if likely.any(how => trial.matches(how)) { :disputed } else { :breaks }
 }
 
-// `reasons` has an entry for each trial, which is none if that invoice isn't flagged.
-pub data Verdict { likely: List<Convention>, reasons: List<Reason?> }
+spec fn is_first_likely(trials: [Trial], how: Convention) -> Bool {
+  is_likely(trials, how) and every other: Convention {
+    not is_likely(trials, other) or not is_listed_before(other, how)
+  }
+}
+
+pub spec fn is_warning_due(trials: [Trial], trial: Trial) -> Bool {
+  opaque
+  reason_due(trials, trial) is none and any how: Convention {
+    is_first_likely(trials, how) and has_large_rounding(trial, how.prices)
+  }
+}
+
+// Returns the amounts to warn of. A flagged invoice has none.
+fn warning_for(trial: Trial, reason: Reason?, likely: [Convention]) -> List<Difference> {
+  if reason is not none { return [] }
+  first = likely.min_by(how => how.sort_key())
+    else panic("an invoice only passes if some convention is likely")
+  large_differences(trial, first.prices)
+}
+
+pub data Verdict {
+  likely: List<Convention>,
+  reasons: List<Reason?>,  // one for each trial, which is none if that invoice isn't flagged
+  warnings: List<List<Difference>>,  // one for each trial, which is empty if there's no warning
+}
 
 // Takes the trials of all of one supplier's invoices.
 pub fn judge(trials: [Trial]) -> Verdict {
@@ -93,7 +119,35 @@ pub fn judge(trials: [Trial]) -> Verdict {
     }
   }
 
+  claim result.warnings.size == trials.size
+  claim every index, trial in trials {
+    result.warnings[index].is_empty() == not is_warning_due(trials, trial)
+  }
+
+  // A warning's amounts come from the prices of the first likely convention.
+  claim every index, trial in trials {
+    every how: Convention {
+      if result.reasons[index] is none and is_first_likely(trials, how) {
+        result.warnings[index] == large_differences(trial, how.prices)
+      }
+    }
+  }
+
+  // No invoice is both flagged and warned of.
+  claim every index in 0..trials.size {
+    result.reasons[index] is none or result.warnings[index].is_empty()
+  }
+
+  // An invoice only passes in silence if some likely prices put its total within 1.00.
+  claim every index, trial in trials {
+    if result.reasons[index] is none and result.warnings[index].is_empty() {
+      any how in result.likely { not has_large_rounding(trial, how.prices) }
+    }
+  }
+
   likely = likely_conventions(trials)
   reasons = trials.map(trial => reason_to_flag(trial, likely))
-  Verdict { likely, reasons }
+  warnings =
+    List.filled_by(trials.size, index => warning_for(trials[index], reasons[index], likely))
+  Verdict { likely, reasons, warnings }
 }

@@ -1,4 +1,4 @@
-import ./invoice { Money }
+import ./invoice { Figure, Line, Money }
 import ./samples { bolts, by_line, by_rate }
 
 // Each invoice prints a net of 4.26 and one of these taxes.
@@ -26,6 +26,29 @@ test "when conventions tie on different invoices, neither invoice passes" {
 }
 
 test "a supplier with nothing explained has no likely convention" {
-  expect judge_taxes([9, 9]) == Verdict { likely: [], reasons: [:unexplained, :unexplained] }
-  expect judge([]) == Verdict { likely: [], reasons: [] }
+  expect judge_taxes([9, 9])
+    == Verdict { likely: [], reasons: [:unexplained, :unexplained], warnings: [[], []] }
+  expect judge([]) == Verdict { likely: [], reasons: [], warnings: [] }
+}
+
+// The invoice is for 10,000 at 0.001 and 20%, and prints just this amount on its total row.
+fn pins(figure: Figure, amount: Money) -> Trial {
+  var entry = bolts("1", [(:total, figure, amount)])
+  entry.terms.lines = [Line { quantity: "10000", unit_price: "0.001", tax_rate: 20 }]
+  Trial.run(entry)
+}
+
+test "large rounding gets a warning, unless the invoice is flagged" {
+  verdict = judge([pins(:net, 100), pins(:net, 100), pins(:net, 0), pins(:net, 77)])
+  expect verdict.reasons == [none, none, :breaks, :unexplained]
+  expect verdict.warnings.map(amounts => amounts.size) == [1, 1, 0, 0]
+  expect judge([pins(:net, 100), pins(:net, 0)]).warnings == [[], []]  // Both are disputed.
+}
+
+test "the unrounded amount has the prices of the first likely convention" {
+  // Any prices give a gross of 0.00 if the unit price is rounded down. Net prices come first.
+  expect judge([pins(:gross, 0)]).warnings[0].map(found => found.expected) == [12]
+
+  // Only gross prices give this net.
+  expect judge([pins(:net, 83.33)]).warnings[0].map(found => found.expected) == [8.33]
 }

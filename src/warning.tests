@@ -1,0 +1,28 @@
+import ./invoice { Part }
+import ./samples { bolts }
+
+// Unrounded, the bolts have a net of 4.26, a tax of 0.85 and a gross of 5.11.
+test "a total is only far out if it's more than 1.00 from the unrounded one, either way" {
+  cases: List<(Money, List<Cents>)> = [(5.26, []), (5.27, [1.01]), (3.26, []), (3.25, [-1.01])]
+  (net, excesses) = each(cases)
+  trial = Trial.run(bolts("1", [(:total, :net, net), (:total, :tax, 0.86)]))
+  expect large_differences(trial, :net).map(difference => difference.excess()) == excesses
+}
+
+test "only the total row counts" {
+  part = each(Part.line(0), Part.subtotal, Part.rate(20))
+  trial = Trial.run(bolts("1", [(part, :net, 9), (:total, :net, 4.26)]))
+  expect large_differences(trial, :net).is_empty()
+}
+
+test "the prices give the unrounded amounts and their order" {
+  var wrong = bolts("1", [(:total, :net, 9), (:total, :tax, 9), (:total, :gross, 9)])
+  for edit printed in wrong.printed { printed.row = 2 }
+  (prices, expected) = each(
+    (Prices.net, "4.26 0.85 5.11"),
+    (Prices.gross_tax_first, "4.26 0.71 3.55"),
+    (Prices.gross_net_first, "4.26 3.55 0.71"),
+  )
+  found = large_differences(Trial.run(wrong), prices)
+  expect found.map(difference => "{difference.expected}").join(" ") == expected
+}
