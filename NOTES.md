@@ -32,5 +32,4 @@ There are none.
 - The working goes through the lines, the subtotal, the discount, the rates and the total. Within a row it's the discount, the figure that the prices give, the figure that's rounded, and then the remaining one.
 - How far a convention gets is the number of printed amounts that it reproduces before it diverges.
 - A supplier with no invoice that's explained has no likely convention.
-- An invoice that isn't flagged is warned of if an amount on its total row is more than 1.00 from the unrounded one, either way. That's what amounts by `total`, tax by `display` and `half-up` give, with the prices of the supplier's first likely convention. A warning doesn't change the exit code.
 - A warning lists just the amounts that are more than 1.00 out, in the order of the working for those prices. The closing line counts the invoices that are warned of, if there are any.

@@ -54,6 +54,8 @@ The candidates for a flagged invoice are the likely conventions that don't repro
 4. then has the smallest sum of differences, ignoring signs;
 5. then comes first in the table of conventions above, taking prices, amounts by, tax by and rounding in turn.
 
+An invoice that isn't flagged gets a **warning** if an amount on its total row is more than 1.00 from the unrounded one, as when 10,000 at 0.001 is billed as 100.00. The unrounded amounts are what amounts by `total`, tax by `display` and `half-up` give, with the prices of the supplier's first likely convention, in the order of step 5. A warning isn't a flag, and doesn't change the exit code.
+
 ## What's proved
 **Reading,** from the point where the file has been split into rows and cells:
 

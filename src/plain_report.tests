@@ -88,18 +88,18 @@ fn step_name(step: Step) -> Text {
 fn Worked.comparison(self, how: Int) -> List<Text> {
   wrong = @working(how).filter(((_, excess)) => excess != 0)
   chosen = choices(how)
-  var lines: List<Text> = [
+  lines: List<Text> = [
     "Compared with: {chosen[0]} prices, amounts by {chosen[1]}, tax by {chosen[2]}, {chosen[3]}",
     "Diverges at: {step_name(wrong[0].0.step)}",
     "step row printed expected difference",
   ]
-  for (printed, excess) in wrong {
-    expected = Money.units(printed.amount.units - excess)
-    difference = "{if excess > 0 { "+" } else { "-" }}{Money.units(excess.abs())}"
-    lines.push("{step_name(printed.step)} {printed.row} {printed.amount} {expected} {difference}")
-  }
+  lines + wrong.map(((printed, excess)) => amount_row(printed, excess))
+}
 
-  lines
+fn amount_row(printed: Printed, excess: Int) -> Text {
+  expected = Money.units(printed.amount.units - excess)
+  difference = "{if excess > 0 { "+" } else { "-" }}{Money.units(excess.abs())}"
+  "{step_name(printed.step)} {printed.row} {printed.amount} {expected} {difference}"
 }
 
 fn choices_apart(a: Int, b: Int) -> Int {
@@ -131,6 +131,21 @@ fn Worked.flag(self, likely: [Int]) -> List<Text> {
   lines
 }
 
+// Returns nothing if its total is near the unrounded one.
+fn Worked.warning(self, first_likely: Int) -> List<Text> {
+  unrounded =
+    those(how => choices(how) == [choices(first_likely)[0], "total", "display", "half-up"])
+  far = @working(unrounded[0])
+    .filter(((printed, excess)) => printed.step.part is :total and excess.abs() > 100)
+  if far.is_empty() { return [] }
+
+  lines: List<Text> = [
+    "Invoice {@entry.number} passes, but rounding moves its total by more than 1.00.",
+    "step row printed unrounded difference",
+  ]
+  lines + far.map(((printed, excess)) => amount_row(printed, excess))
+}
+
 fn supplier_lines(supplier: Supplier) -> List<Text> {
   invoices = supplier.invoices.map(entry => {
     steps = entry.printed.map(printed => printed.step)
@@ -149,17 +164,22 @@ fn supplier_lines(supplier: Supplier) -> List<Text> {
   })
 
   if best > 0 { lines.push("table of {likely}") }
-  lines + invoices.flat_map(worked => worked.flag(likely))
+  lines + invoices.flat_map(worked => {
+    flag = worked.flag(likely)
+    if flag.is_empty() { worked.warning(likely[0]) } else { flag }
+  })
 }
 
 // Returns the exit code, and the report in the form that `without_layout` gives.
 pub fn expected(suppliers: [Supplier]) -> (Int, List<Text>) {
   var lines = suppliers.flat_map(supplier_lines)
   checked = suppliers.sum(supplier => supplier.invoices.size)
-  flagged = lines.count(line => line.starts_with("Invoice "))
+  flagged = lines.count(line => line.starts_with("Diverges at"))
+  warned = lines.count(line => line.contains("passes, but"))
   unexplained = lines.count(line => line.contains("UNEXPLAINED"))
   aside = if unexplained > 0 { " ({unexplained} unexplained)" } else { "" }
-  lines.push("{checked.with_noun("invoice")} checked, {flagged} flagged{aside}.")
+  ending = if warned > 0 { ", {warned} with large rounding" } else { "" }
+  lines.push("{checked.with_noun("invoice")} checked, {flagged} flagged{aside}{ending}.")
   (min(flagged, 1), lines.map(line => single_spaced(printf.replace_control_chars(line))))
 }
 

@@ -8,14 +8,16 @@ import ./evidence
 import ./invoice { Cents, Step }
 import ./listing
 import ./trial { Difference, Trial }
-import ./verdict { Reason, Verdict, reason_due }
+import ./verdict { Reason, Verdict, is_warning_due, reason_due }
+import ./warning
 
 // One supplier's part of the report.
 pub data Finding {
   trials: ProofOnly<List<Trial>>,  // These are large, so only proofs keep them.
   reasons: List<Reason?>,
-  opening: Text,      // its name, and its likely conventions
-  flags: List<Text>,  // one for each invoice, which is empty if that invoice passes
+  warnings: List<List<Difference>>,
+  opening: Text,        // its name, and its likely conventions
+  notices: List<Text>,  // one for each invoice: its flag, its warning or nothing
 }
 
 pub data Report { text: Text, flag_count: Int, findings: ProofOnly<List<Finding>> }
@@ -26,26 +28,36 @@ spec fn are_trials_of(trials: [Trial], supplier: Supplier) -> Bool {
     and every index, tried in trials { tried.invoice == supplier.invoices[index] }
 }
 
-// It has each flag that's due to one of this supplier's invoices, and no other.
+// It has each flag or warning that's due to one of this supplier's invoices, and no other.
 spec fn is_finding_for(finding: Finding, supplier: Supplier) -> Bool {
   opaque
   are_trials_of(finding.trials, supplier)
     and finding.opening.starts_with("{printf.replace_control_chars(supplier.name)}\n")
     and finding.reasons.size == finding.trials.size
-    and finding.flags.size == finding.trials.size
+    and finding.warnings.size == finding.trials.size
+    and finding.notices.size == finding.trials.size
     and every index, tried in finding.trials {
       finding.reasons[index] == reason_due(finding.trials, tried)
-        and is_flag_for(finding.flags[index], tried.invoice.number, finding.reasons[index])
+        and finding.warnings[index].is_empty() == not is_warning_due(finding.trials, tried)
+        and if finding.reasons[index] is some(why) {
+          is_flag_for(finding.notices[index], tried.invoice.number, why)
+        } else {
+          is_warning_for(finding.notices[index], tried.invoice.number, finding.warnings[index])
+        }
     }
 }
 
-spec fn is_flag_for(text: Str, number: Str, reason: Reason?) -> Bool {
-  why = reason else return text.is_empty()
+spec fn is_flag_for(text: Str, number: Str, why: Reason) -> Bool {
   text.starts_with("\n  Invoice {printf.replace_control_chars(number)} {headline(why)}\n")
 }
 
+spec fn is_warning_for(text: Str, number: Str, amounts: [Difference]) -> Bool {
+  if amounts.is_empty() { return text.is_empty() }
+  text.starts_with("\n  Invoice {printf.replace_control_chars(number)} {warning_headline}\n")
+}
+
 spec fn section_of(finding: Finding) -> [u8] {
-  finding.opening.bytes + finding.flags.flat_map(flag => flag.bytes) + ['\n']
+  finding.opening.bytes + finding.notices.flat_map(notice => notice.bytes) + ['\n']
 }
 
 // It has every supplier's findings, and its count is 0 exactly when no flag is due.
@@ -63,7 +75,7 @@ pub fn investigate(suppliers: [Supplier]) -> Report {
 
   // Only the closing line follows the findings.
   claim if succeeds {
-    result.text == result.findings.flat_map(section_of) + closing_line(all_reasons(result.findings))
+    result.text == result.findings.flat_map(section_of) + closing_line(result.findings)
   }
 
   var findings = List<Finding>()
@@ -76,9 +88,8 @@ pub fn investigate(suppliers: [Supplier]) -> Report {
 
   var text = ""
   for finding in findings { text.add(section(finding)) }
-  reasons = all_reasons(findings)
-  flag_count = reasons.count(reason => reason is not none)
-  Report { text: text + closing_line(reasons), flag_count, findings: proof_only(findings) }
+  flag_count = all_reasons(findings).count(reason => reason is not none)
+  Report { text: text + closing_line(findings), flag_count, findings: proof_only(findings) }
 }
 
 // However long the file is, an invoice that no convention explains is counted and named.
@@ -100,11 +111,11 @@ pub proof fn unexplained_invoice_is_reported(
 
   finding = report.findings[supplier]
   prove finding.reasons[entry] == :unexplained
-  warning = "\n  Invoice {number} is UNEXPLAINED".bytes
+  flag = "\n  Invoice {number} is UNEXPLAINED".bytes
   heading = "\n  Invoice {number} {headline(:unexplained)}\n".bytes
-  prove heading.starts_with(warning)
-  joining_keeps(finding.flags, flag => flag.bytes, entry, warning)
-  joining_keeps(report.findings, section_of, supplier, warning)
+  prove heading.starts_with(flag)
+  joining_keeps(finding.notices, notice => notice.bytes, entry, flag)
+  joining_keeps(report.findings, section_of, supplier, flag)
 }
 
 proof fn joining_keeps<T: Exact>(items: [T], piece: fn(T) -> [u8], index: Size, part: [u8]) {
@@ -118,7 +129,7 @@ fn section(finding: Finding) -> Text {
   claim result == section_of(finding)
 
   var text = finding.opening
-  for flag in finding.flags { text.add(flag) }
+  for notice in finding.notices { text.add(notice) }
   text + "\n"
 }
 
@@ -130,11 +141,14 @@ fn all_reasons(findings: [Finding]) -> List<Reason?> {
   findings.flat_map(finding => finding.reasons)
 }
 
-fn closing_line(reasons: [Reason?]) -> Text {
+fn closing_line(findings: [Finding]) -> Text {
+  reasons = all_reasons(findings)
   flag_count = reasons.count(reason => reason is not none)
   var text = "{reasons.size.with_noun("invoice", "invoices")} checked, {flag_count} flagged"
   unexplained = reasons.count(reason => reason == :unexplained)
   if unexplained > 0 { text.add(" ({unexplained} unexplained)") }
+  warned = findings.sum(finding => finding.warnings.count(amounts => not amounts.is_empty()))
+  if warned > 0 { text.add(", {warned} with large rounding") }
   "{text}.\n"
 }
 
@@ -153,9 +167,11 @@ fn examine(supplier: Supplier) -> Finding {
   Finding {
     trials: proof_only(trials),
     reasons: found.reasons,
+    warnings: found.warnings,
     opening: "{name}\n{indented(likely_section(trials, found.likely))}",
-    flags: List.filled_by(trials.size, index => {
-      flag_section(trials[index], found.reasons[index], found.likely)
+    notices: List.filled_by(trials.size, index => match found.reasons[index] {
+      some(why) => flag_section(trials[index], why, found.likely)
+      none => warning_section(trials[index].invoice.number, found.warnings[index])
     }),
   }
 }
@@ -191,16 +207,14 @@ table headline(reason: Reason) -> Str {
   :disputed    => "is DISPUTED: only some of the likely conventions reproduce it."
 }
 
-// Returns an empty text if there's no reason to flag the invoice.
-fn flag_section(tried: Trial, reason: Reason?, likely: [Convention]) -> Text {
-  claim is_flag_for(result, tried.invoice.number, reason)
+fn flag_section(tried: Trial, why: Reason, likely: [Convention]) -> Text {
+  claim is_flag_for(result, tried.invoice.number, why)
   claim before evidence.gather(compared, _) { compared.invoice == tried.invoice }
 
-  why = reason else return ""
   found = evidence.gather(tried, likely)
   var details = "Compared with: {summary(found.compared_with)}\n"
   details.add("Diverges at: {step_name(found.differences[0].printed.step)}\n")
-  details.add(indented(difference_table(found.differences)))
+  details.add(indented(difference_table(found.differences, "expected")))
   if not found.alternatives.is_empty() {
     details.add("The nearest conventions that reproduce it:\n")
     details.add(indented(listing.table_of(found.alternatives)))
@@ -208,6 +222,17 @@ fn flag_section(tried: Trial, reason: Reason?, likely: [Convention]) -> Text {
 
   number = printf.replace_control_chars(tried.invoice.number)
   "\n  Invoice {number} {headline(why)}\n{indented(indented(details))}"
+}
+
+const warning_headline = "passes, but rounding moves its total by more than {warning.limit}."
+
+// Returns an empty text if there are no amounts to warn of.
+fn warning_section(number: Str, amounts: [Difference]) -> Text {
+  claim is_warning_for(result, number, amounts)
+
+  if amounts.is_empty() { return "" }
+  details = indented(indented(difference_table(amounts, "unrounded")))
+  "\n  Invoice {printf.replace_control_chars(number)} {warning_headline}\n{details}"
 }
 
 fn summary(how: Convention) -> Text {
@@ -225,8 +250,8 @@ fn step_name(step: Step) -> Text {
   }
 }
 
-fn difference_table(differences: [Difference]) -> Text {
-  var rows: List<List<Text>> = [["step", "row", "printed", "expected", "difference"]]
+fn difference_table(differences: [Difference], expected_heading: Str) -> Text {
+  var rows: List<List<Text>> = [["step", "row", "printed", expected_heading, "difference"]]
   for difference in differences {
     rows.push([
       step_name(difference.printed.step),

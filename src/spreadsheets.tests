@@ -64,7 +64,7 @@ fn draw_line(edit rng: Rng) -> Line {
   discount_percent = pick(edit rng, discounts)
   has_fixed_discount = discount_percent == 0 and rng.chance(0.3)
   Line {
-    quantity: Text(pick(edit rng, ["1", "3", "7", "-2", "0.125", "12"])),
+    quantity: Text(pick(edit rng, ["1", "3", "7", "-2", "0.125", "12", "1000"])),
     unit_price: "{rng.below(30)}.{rng.below(1000).zero_pad(3)}",
     tax_rate: pick(edit rng, rates),
     discount_percent,
