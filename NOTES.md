@@ -17,14 +17,14 @@ There are none.
 11. A doubled space, or the sign of a `discount_amount`, never changes a verdict.
 
 ## Other rules
-- Supplier names and invoice numbers are compared without case or surrounding spaces, and are shown as first typed. Inside one, any run of white space counts as one space, so "AcmeTools" is still another name. An invoice's rows needn't be together.
+- Supplier names and invoice numbers are compared without case or surrounding spaces, and are shown as first typed, with � for a tab or another control character. Inside one, any run of white space counts as one space, so "AcmeTools" is still another name. An invoice's rows needn't be together.
 - A file is refused for an unknown heading, a cell that its row has no use for, a repeated subtotal, discount, rate or total row (so also an invoice that's entered twice), or having no invoices.
 - Printed amounts and fixed discounts are whole cents. They and the computed amounts have up to 15 digits before the point. Percentages have up to 6 decimal places, and quantities and prices any number.
 - A credit is rounded as the same charge would be: `down` is toward zero, and `up` and `half-up` are away from it.
 - A gross that isn't whole cents is split exactly. Its tax or its net is then rounded, and the other is what that leaves of the rounded gross. With tax by unit, a line's tax is that of one unit times the quantity, even if the net is taken out first.
 - With `tax-down`, the tax is rounded toward zero under both kinds of gross prices, so they give the same amounts.
 - A discount off the whole invoice is worked out for each tax rate, and is then rounded and taxed as a negative line. If a supplier spreads it over the lines, enter it on each line.
-- Under amounts by `discount`, and only there, that discount is the percentage of all the lines together, rounded once. All the cents that the rates' shares leave over, either way, go to the rate whose lines have the largest sum, ignoring its sign, and in a tie to the highest such rate.
+- Under amounts by `discount`, and only there, all the cents that the rates' shares leave over, either way, go to one rate. It's the one whose lines have the largest sum, ignoring its sign, and in a tie the highest such rate.
 - A fixed discount is added to a line whose quantity times unit price is below zero, and is taken off any other. That's done after the line is rounded. With tax by unit, it's taxed as a unit of its own.
 - A printed discount and its expected amount are compared, and shown, without their signs. The difference is the one less the other.
 - With tax by rate, each rate's amount is rounded before it's taxed. With tax by rate or by invoice, a line's printed tax is that of the line alone, so the lines needn't add up to the total.
@@ -32,4 +32,4 @@ There are none.
 - The working goes through the lines, the subtotal, the discount, the rates and the total. Within a row it's the discount, the figure that the prices give, the figure that's rounded, and then the remaining one.
 - How far a convention gets is the number of printed amounts that it reproduces before it diverges.
 - A supplier with no invoice that's explained has no likely convention.
-- A warning lists just the amounts that are more than 1.00 out, in the order of the working for those prices. The closing line counts the invoices that are warned of, if there are any.
+- A warning lists just the amounts that are more than 1.00 out, in the order of the working for the prices that it uses. The closing line counts the invoices that are warned of, if there are any.

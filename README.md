@@ -70,16 +70,17 @@ An invoice that isn't flagged gets a **warning** if an amount on its total row i
 - The convention that a flagged invoice is compared with is the one that the five steps above choose. That the last step has each cell's choices in the table's order is only tested.
 - Its differences are exactly the amounts that differ, in the order of the working, so the first is where it diverges.
 - Its nearest conventions are exactly those that match it and are the fewest choices away from that one. If any convention matches, there's at least one.
+- An invoice gets a warning exactly when it isn't flagged and an amount on its total row is more than 1.00 from the unrounded one. The warning has just those amounts, in the order of the working.
 
 **Reporting,** however many invoices there are:
 
-- Each supplier has a section, with a flag for each invoice that's judged to need one and for no other. So an invoice that nothing explains is always printed as UNEXPLAINED. This proof stops at a flag's first line.
+- Each supplier has a section, with a flag or a warning for each invoice that's judged to need one and for no other. So an invoice that nothing explains is always printed as UNEXPLAINED. This proof stops at the first line of a flag or a warning.
 - If the whole report is written, the exit code is 0 when no invoice is flagged and 1 when any is. If the file is refused or the report can't be written, it's 2.
 
 The proofs don't cover a run that crashes, and don't say that a good file is accepted. It's checked on every call that Python's answer has the right number of amounts, each in whole cents.
 
 ## What's only tested
-- Python's arithmetic, against cases worked by hand and against a version in exact fractions. That's on generated invoices under every convention, with percentages of up to 6 decimal places and quantities and prices of up to 12. That version uses the same formulas, so splitting a gross price is also checked against the same sale priced before tax.
-- Splitting the file into rows and cells, numbering the rows, and accepting good files, on generated spreadsheets with mixed rows, columns and spellings. Which files are refused, and with what message, rests on fixed cases.
-- The rest of the printed report: the tables of conventions, all that's below a flag's first line, the words for BREAKS and DISPUTED, and the counts. These are compared with a plain version of the report on those spreadsheets, which have up to 12 invoices. The layout rests on fixed cases.
+- Python's arithmetic, against cases worked by hand and against a version in exact fractions. That's on generated invoices under every convention, with percentages of up to 6 decimal places and quantities and prices of up to 12. That version uses the same formulas, so splitting a gross price is also checked against the same sale priced before tax. Other generated tests check that a credit note undoes its invoice, that a fixed discount goes the right way, and that under amounts by `discount` the rates' shares add up to the invoice's discount. Dropping the sign of an expected discount is part of this arithmetic.
+- Splitting the file into rows and cells, numbering the rows, and accepting good files, on generated spreadsheets with mixed rows, columns and spellings, which include any white space inside a name. Which files are refused, and with what message, rests on fixed cases.
+- The rest of the printed report: the tables of conventions, all that's below the first line of a flag or a warning, the words for BREAKS, DISPUTED and a warning, and the counts. These are compared with a plain version of the report on those spreadsheets, which have up to 12 invoices. The layout rests on fixed cases.
 - The built program, on an invoice of 1,000 lines and on a file of 1,400 invoices.
