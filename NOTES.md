@@ -15,6 +15,8 @@ There are none.
 9. Under amounts by `discount`, the rates' shares add up to the invoice's discount exactly.
 10. An invoice whose total is more than 1.00 from the unrounded one is always flagged or warned of, and never both.
 11. A doubled space, or the sign of a `discount_amount`, never changes a verdict.
+12. In the triage, an invoice is never `harmless` or `ok` if any printed amount is more than the tolerance from what any of its yardsticks gives.
+13. In the triage, every invoice has exactly one row, with the same flag or warning as in the report, whatever the tolerance.
 
 ## Other rules
 - Supplier names and invoice numbers are compared without case or surrounding spaces, and are shown as first typed, with � for a tab or another control character. Inside one, any run of white space counts as one space, so "AcmeTools" is still another name. An invoice's rows needn't be together.
@@ -33,3 +35,6 @@ There are none.
 - How far a convention gets is the number of printed amounts that it reproduces before it diverges.
 - A supplier with no invoice that's explained has no likely convention.
 - A warning lists just the amounts that are more than 1.00 out, in the order of the working for the prices that it uses. The closing line counts the invoices that are warned of, if there are any.
+- The triage's tolerance is written as a printed amount is, so `0.050` is 0.05, and `.05`, `+0.05` and `1e2` are refused. So is an option that's given twice.
+- The tolerance applies to each printed amount by itself. If a total row prints no gross, the overcharge of a `harmless` invoice can be up to twice the tolerance.
+- In the triage's CSV, a cell is in double quotes only if it has a comma or a double quote, and every line ends with a line feed. Names are as the report shows them, even one that starts with `=`. Numbers have no plus or thousands separator.
