@@ -1,6 +1,7 @@
 // Invoices that several modules' tests use.
 import ./convention { Convention }
 import ./invoice { Figure, Invoice, Line, Money, Part, Printed, Step, Terms }
+import ./trial { Trial }
 
 pub const by_line = Convention {
   prices: :net,
@@ -20,4 +21,11 @@ pub fn bolts(number: Str, amounts: [(Part, Figure, Money)]) -> Invoice {
   }
 
   Invoice { number, terms: Terms { lines: [line, line] }, printed }
+}
+
+// The invoice is for 10,000 at 0.001 and 20%, and prints just this amount on its total row.
+pub fn pins(figure: Figure, amount: Money) -> Trial {
+  var entry = bolts("1", [(:total, figure, amount)])
+  entry.terms.lines = [Line { quantity: "10000", unit_price: "0.001", tax_rate: 20 }]
+  Trial.run(entry)
 }

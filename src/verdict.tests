@@ -1,5 +1,5 @@
-import ./invoice { Figure, Line, Money }
-import ./samples { bolts, by_line, by_rate }
+import ./invoice { Money }
+import ./samples { bolts, by_line, by_rate, pins }
 
 // Each invoice prints a net of 4.26 and one of these taxes.
 fn judge_taxes(taxes: [Money]) -> Verdict {
@@ -29,13 +29,6 @@ test "a supplier with nothing explained has no likely convention" {
   expect judge_taxes([9, 9])
     == Verdict { likely: [], reasons: [:unexplained, :unexplained], warnings: [[], []] }
   expect judge([]) == Verdict { likely: [], reasons: [], warnings: [] }
-}
-
-// The invoice is for 10,000 at 0.001 and 20%, and prints just this amount on its total row.
-fn pins(figure: Figure, amount: Money) -> Trial {
-  var entry = bolts("1", [(:total, figure, amount)])
-  entry.terms.lines = [Line { quantity: "10000", unit_price: "0.001", tax_rate: 20 }]
-  Trial.run(entry)
 }
 
 test "large rounding gets a warning, unless the invoice is flagged" {

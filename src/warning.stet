@@ -11,7 +11,7 @@ spec fn is_far_from(printed: Printed, amount: Money) -> Bool {
 }
 
 // This convention only rounds an amount to print it.
-fn unrounded(prices: Prices) -> Convention {
+pub fn unrounded(prices: Prices) -> Convention {
   claim result.prices == prices and result.amounts_by is :total
   claim result.tax_by is :display and result.rounding is :half_up
 
