@@ -23,7 +23,7 @@ pub data Finding {
 pub data Report { text: Text, flag_count: Int, findings: ProofOnly<List<Finding>> }
 pub data CannotRecompute { message: Text }
 
-spec fn are_trials_of(trials: [Trial], supplier: Supplier) -> Bool {
+pub spec fn are_trials_of(trials: [Trial], supplier: Supplier) -> Bool {
   trials.size == supplier.invoices.size
     and every index, tried in trials { tried.invoice == supplier.invoices[index] }
 }
@@ -176,7 +176,7 @@ fn examine(supplier: Supplier) -> Finding {
   }
 }
 
-fn try_invoices(supplier: Supplier) -> List<Trial> {
+pub fn try_invoices(supplier: Supplier) -> List<Trial> {
   claim if succeeds { are_trials_of(result, supplier) }
 
   supplier.invoices.map(entry => Trial.run(entry) catch e {

@@ -4,12 +4,12 @@ import ./convention { Convention, is_listed_before }
 import ./trial { Difference, Trial }
 import ./warning { has_large_rounding, large_differences }
 
-spec fn reproduced(trials: [Trial], how: Convention) -> Int {
+pub spec fn reproduced(trials: [Trial], how: Convention) -> Int {
   trials.count(trial => trial.is_reproduced_by(how))
 }
 
 // A likely convention reproduces at least one invoice, and no other reproduces more.
-spec fn is_likely(trials: [Trial], how: Convention) -> Bool {
+pub spec fn is_likely(trials: [Trial], how: Convention) -> Bool {
   reproduced(trials, how) > 0
     and every other: Convention { reproduced(trials, other) <= reproduced(trials, how) }
 }

@@ -1,0 +1,173 @@
+// Gives each invoice a row that says what to do about it, and puts the worst first.
+import ./books { Supplier }
+import ./convention { Convention }
+import ./evidence
+import ./invoice { Printed }
+import ./measure { Action, Span, Tolerance, action_for, gap, is_within, overcharge }
+import ./report { are_trials_of }
+import ./trial { Difference, Trial }
+import ./verdict { Reason, is_likely, is_warning_due, reason_due, reproduced }
+import ./yardstick { is_yardstick, yardsticks }
+
+// What the report says about an invoice, with the first amount in its table.
+pub type Notice = flag(Reason, Printed) | warning(Printed) | nothing
+
+pub data Row {
+  action: Action,
+  supplier: Text,
+  number: Text,
+  notice: Notice,
+  gap: Span,
+  overcharge: Span,
+  evidence: Int,  // how many of the supplier's invoices a likely convention matches
+}
+
+// One supplier's rows, in the order of its invoices.
+pub data Batch {
+  trials: ProofOnly<List<Trial>>,  // These are large, so only proofs keep them.
+  likely: List<Convention>,
+  rows: List<Row>,
+}
+
+pub data Triage { rows: List<Row>, batches: ProofOnly<List<Batch>> }
+
+// The report is proved to follow the same two rules, and neither knows of the tolerance.
+spec fn is_notice_due(notice: Notice, trials: [Trial], tried: Trial) -> Bool {
+  match notice {
+    :flag(why, _) => reason_due(trials, tried) == why
+    :warning(_) => reason_due(trials, tried) is none and is_warning_due(trials, tried)
+    :nothing => reason_due(trials, tried) is none and not is_warning_due(trials, tried)
+  }
+}
+
+spec fn is_always_within(tried: Trial, likely: [Convention], cents: Int) -> Bool {
+  every how: Convention {
+    not is_yardstick(tried, likely, how) or is_within(tried, how, cents)
+  }
+}
+
+spec fn is_ever_within(tried: Trial, likely: [Convention], cents: Int) -> Bool {
+  any how: Convention {
+    is_yardstick(tried, likely, how) and is_within(tried, how, cents)
+  }
+}
+
+spec fn action_due(tried: Trial, likely: [Convention], tolerance: Tolerance) -> Action {
+  if is_always_within(tried, likely, 0) { return :ok }
+  if is_always_within(tried, likely, tolerance.units) { return :harmless }
+  if is_ever_within(tried, likely, tolerance.units) { :check } else { :query }
+}
+
+// It has each invoice's flag or warning and its action, in one row for each.
+spec fn is_batch_for(batch: Batch, supplier: Supplier, tolerance: Tolerance) -> Bool {
+  opaque
+  are_trials_of(batch.trials, supplier)
+    and (every how: Convention { batch.likely.has(how) == is_likely(batch.trials, how) })
+    and batch.rows.size == batch.trials.size
+    and every index, row in batch.rows {
+      row.supplier == supplier.name
+        and row.number == supplier.invoices[index].number
+        and is_notice_due(row.notice, batch.trials, batch.trials[index])
+        and row.action == action_due(batch.trials[index], batch.likely, tolerance)
+        and (batch.likely.size > 0 or row.evidence == 0)
+        and every how in batch.likely { row.evidence == reproduced(batch.trials, how) }
+    }
+}
+
+// Its rows are those of every supplier's batch, each once.
+pub spec fn is_triage_of(triage: Triage, suppliers: [Supplier], tolerance: Tolerance) -> Bool {
+  triage.batches.size == suppliers.size
+    and (every index, supplier in suppliers {
+      is_batch_for(triage.batches[index], supplier, tolerance)
+    })
+    and is_permutation(triage.rows, triage.batches.flat_map(batch => batch.rows))
+}
+
+spec fn is_worse(a: Row, b: Row) -> Bool {
+  if a.action == b.action { return a.gap.greatest > b.gap.greatest }
+  a.action is :query or b.action is :ok or (a.action is :check and b.action is :harmless)
+}
+
+pub fn sort_out(suppliers: [Supplier], tolerance: Tolerance) -> Triage {
+  claim if succeeds { is_triage_of(result, suppliers, tolerance) }
+  claim if succeeds {
+    every later in 0..result.rows.size {
+      every earlier in 0..later { not is_worse(result.rows[later], result.rows[earlier]) }
+    }
+  }
+
+  var batches = List<Batch>()
+  for index, supplier in suppliers {
+    invariant batches.size == index
+    invariant every done in 0..index { is_batch_for(batches[done], suppliers[done], tolerance) }
+
+    batches.push(batch_for(supplier, tolerance))
+  }
+
+  // The sort is stable, so ties keep the report's order.
+  rows =
+    batches.flat_map(batch => batch.rows).sorted_by(row => (Int(row.action), -row.gap.greatest))
+  Triage { rows, batches: proof_only(batches) }
+}
+
+fn batch_for(supplier: Supplier, tolerance: Tolerance) -> Batch {
+  claim if succeeds { is_batch_for(result, supplier, tolerance) }
+
+  trials = report.try_invoices(supplier)
+  found = verdict.judge(trials)
+  matched = if found.likely.first() is some(how) { verdict.score(trials, how) } else { 0 }
+  rows = List.filled_by(trials.size, index => {
+    tried = trials[index]
+    measured = assess(tried, found.likely, tolerance)
+    Row {
+      action: measured.action,
+      supplier: supplier.name,
+      number: tried.invoice.number,
+      notice: notice_for(tried, found.likely, found.reasons[index], found.warnings[index]),
+      gap: measured.gap,
+      overcharge: measured.overcharge,
+      evidence: matched,
+    }
+  })
+
+  Batch { trials: proof_only(trials), likely: found.likely, rows }
+}
+
+data Assessment { action: Action, gap: Span, overcharge: Span }
+
+fn assess(tried: Trial, likely: [Convention], tolerance: Tolerance) -> Assessment {
+  claim result.action == action_due(tried, likely, tolerance)
+
+  // Nothing is written off if any amount is over the tolerance by any yardstick.
+  claim if result.action is :harmless | :ok {
+    every how: Convention {
+      if is_yardstick(tried, likely, how) {
+        every index, printed in tried.invoice.printed {
+          excess = printed.amount.units - tried.expected[how][index].units
+          -tolerance.units <= excess <= tolerance.units
+        }
+      }
+    }
+  }
+
+  // No supplier is queried over an invoice that one of its likely conventions reproduces.
+  claim if result.action is :query {
+    every how in likely { not tried.is_reproduced_by(how) }
+  }
+
+  against = yardsticks(tried, likely)
+  gaps = Span.of(against.map(how => gap(tried, how)))
+  Assessment {
+    action: action_for(gaps, tolerance),
+    gap: gaps,
+    overcharge: Span.of(against.map(how => overcharge(tried, how))),
+  }
+}
+
+fn notice_for(tried: Trial, likely: [Convention], reason: Reason?, warned: [Difference]) -> Notice {
+  if reason is some(why) {
+    return :flag(why, evidence.gather(tried, likely).differences[0].printed)
+  }
+
+  if warned.first() is some(first) { :warning(first.printed) } else { :nothing }
+}
