@@ -1,20 +1,27 @@
-// detective [FILE]
+// detective [--triage] [FILE]
 //
 // Exits with 0 if no invoice is flagged, with 1 if any is, and with 2 if there's no full report.
+// With --triage, 1 means that there's an invoice to query or to check.
 import cli
 import csv
 import io
 import system
 import ./books
+import ./measure { Tolerance }
 import ./report
 import ./sheet
+import ./triage
+import ./triage_csv
 
 // Works out each supplier's tax and rounding convention, and flags the invoices that break it.
 data Options {
   file: cli.File?,  // the invoices, as CSV (standard input if it's left out)
+  triage: Bool,     // print CSV that says which invoices to query, in place of the report
 }
 
 Options is cli.Cli { file as "FILE" }
+
+const default_tolerance: Tolerance = 0.05
 
 type Failure { message: Text }
 
@@ -39,7 +46,13 @@ fn read_suppliers(file: cli.File?) -> List<books.Supplier> {
   suppliers
 }
 
-fn run(options: Options) -> u8 {
+fn print_all(text: Str) {
+  claim if succeeds { io.printed() == text.bytes }
+
+  io.write_stdout(text) catch e { fail Failure { message: "the report is incomplete: {e}" } }
+}
+
+fn run_report(file: cli.File?) -> u8 {
   // It prints the whole report on all that it read, and its code says whether anything is flagged.
   claim if succeeds {
     any report.investigate(checked) returned written {
@@ -49,13 +62,41 @@ fn run(options: Options) -> u8 {
     }
   }
 
-  suppliers = read_suppliers(options.file)
+  suppliers = read_suppliers(file)
   findings = report.investigate(suppliers) catch e { fail Failure { message: e.message } }
-  io.write_stdout(findings.text) catch e {
-    fail Failure { message: "the report is incomplete: {e}" }
+  print_all(findings.text)
+  if findings.flag_count == 0 { 0 } else { 1 }
+}
+
+fn run_triage(file: cli.File?, tolerance: Tolerance) -> u8 {
+  // It prints every row for all that it read, and its code says whether all can be let go.
+  claim if succeeds {
+    any triage.sort_out(checked, allowed) returned sorted {
+      (any read_suppliers(_) returned all_read { all_read == checked })
+        and allowed == tolerance
+        and io.printed() == triage_csv.text_of(sorted.rows).bytes
+        and result == if sorted.rows.all(row => row.action is :harmless | :ok) { 0 } else { 1 }
+    }
   }
 
-  if findings.flag_count == 0 { 0 } else { 1 }
+  suppliers = read_suppliers(file)
+  sorted = triage.sort_out(suppliers, tolerance) catch e { fail Failure { message: e.message } }
+  print_all(triage_csv.text_of(sorted.rows))
+  if sorted.rows.any(row => row.action is :query | :check) { 1 } else { 0 }
+}
+
+fn run(options: Options) -> u8 {
+  claim if options.triage { run_report never called } else { run_triage never called }
+  claim if succeeds {
+    (any run_report(_) returned code { result == code })
+      or any run_triage(_, _) returned code { result == code }
+  }
+
+  if options.triage {
+    run_triage(options.file, default_tolerance)
+  } else {
+    run_report(options.file)
+  }
 }
 
 fn main() -> u8 {
@@ -63,10 +104,13 @@ fn main() -> u8 {
   claim every run(_) returned code { result == code }
   claim if run failed _ { result == 2 }
 
-  // Nothing is printed around the report.
+  // Nothing is printed around the report or the triage.
   claim run never called
     or run failed _
-    or any report.investigate(_) returned written { io.printed() == written.text.bytes }
+    or (any report.investigate(_) returned written { io.printed() == written.text.bytes })
+    or any triage.sort_out(_, _) returned sorted {
+      io.printed() == triage_csv.text_of(sorted.rows).bytes
+    }
 
   options = cli.read<Options>("detective") catch e { return cli.report(e) }
   run(options) catch failure {

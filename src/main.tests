@@ -125,12 +125,15 @@ test "input that can't be checked in full gives a reason, and no report" with sc
   })
 }
 
+fn with_headings(rows: Str) -> Text {
+  "supplier,invoice,kind,quantity,unit_price,discount_percent,discount_amount,"
+    + "tax_rate,net,tax,gross\n{rows}\n"
+}
+
 // Expects the tool to print exactly this report on these rows, and by default to flag something.
 fn expect_report(rows: Str, expected: Str, exit_code: u8 = 1) {
-  headings = "supplier,invoice,kind,quantity,unit_price,discount_percent,discount_amount,"
-    + "tax_rate,net,tax,gross"
   with_tool(() => {
-    write_file("in.csv", "{headings}\n{rows}\n")
+    write_file("in.csv", with_headings(rows))
     expect run_command("in.csv") == CommandResult { exit_code, stdout: "{expected}\n" }
   })
 }
@@ -566,4 +569,124 @@ test "a warning's unrounded amounts have the supplier's prices" with scenarios {
     1 invoice checked, 0 flagged, 1 with large rounding.
     """
   expect_report(rows, expected, exit_code: 0)
+}
+
+fn triage_output(rows: Str) -> Text {
+  "action,supplier,invoice,flag,step,row,gap_min,gap_max,overcharge_min,overcharge_max,evidence\n"
+    + "{rows}\n"
+}
+
+// Expects exactly these rows of the triage, of which some are to be queried or checked.
+fn expect_triage(options: Str, rows: Str, expected: Str) {
+  with_tool(() => {
+    write_file("in.csv", with_headings(rows))
+    expect run_command("--triage {options} in.csv")
+      == CommandResult { exit_code: 1, stdout: triage_output(expected) }
+  })
+}
+
+test "the triage puts mistakes first, and writes off up to 0.05" with scenarios {
+  rows = """
+    Acme Tools,A-101,line,3,3.35,10,1,20,9.05,,
+    Acme Tools,A-101,line,7,0.71,,,20,4.97,,
+    Acme Tools,A-101,line,1,12.49,,,5,12.49,,
+    Acme Tools,A-101,total,,,,,,26.51,3.42,29.93
+    Acme Tools,A-102,line,3,0.71,,,20,2.13,,
+    Acme Tools,A-102,line,3,0.71,,,20,2.13,,
+    Acme Tools,A-102,line,250,0.0425,,,20,10.63,,
+    Acme Tools,A-102,total,,,,,,14.89,2.98,17.87
+    Acme Tools,A-103,line,3,0.71,,,20,2.13,,
+    Acme Tools,A-103,line,1,4.18,,,20,4.18,,
+    Acme Tools,A-103,total,,,,,,6.31,1.27,7.58
+    Acme Tools,A-104,line,4,6.2,,,20,24.8,,
+    Acme Tools,A-104,line,3,7.15,,,20,24.15,,
+    Acme Tools,A-104,total,,,,,,48.95,9.79,58.74
+    Acme Tools,A-105,line,1,1.03,,,20,1.03,,
+    Acme Tools,A-105,line,1,1.03,,,20,1.03,,
+    Acme Tools,A-105,total,,,,,,2.06,0.41,2.47
+    Birch,B1,line,1,10,,,20,10,,
+    Birch,B1,total,,,,,,10,2,12
+    Birch,B2,line,1,10,,,20,10,,
+    Birch,B2,total,,,,,,10,2.05,12.05
+    Birch,B3,line,1,10,,,20,10,,
+    Birch,B3,total,,,,,,10,1.94,11.94
+    Birch,B4,line,100,125,,,20,13750,,
+    Birch,B4,total,,,,,,13750,2750,16500
+    """
+  expected = """
+    query,Birch,B4,UNEXPLAINED,line 1 net,25,1500.00,1500.00,1500.00,1500.00,1
+    query,Acme Tools,A-104,UNEXPLAINED,line 2 net,14,3.24,3.24,3.24,3.24,3
+    query,Birch,B3,UNEXPLAINED,total tax,24,0.06,0.06,-0.06,-0.06,1
+    harmless,Birch,B2,UNEXPLAINED,total tax,22,0.05,0.05,0.05,0.05,1
+    harmless,Acme Tools,A-103,BREAKS,total tax,12,0.01,0.01,0.01,0.01,3
+    ok,Acme Tools,A-101,,,,0.00,0.00,0.00,0.00,3
+    ok,Acme Tools,A-102,,,,0.00,0.00,0.00,0.00,3
+    ok,Acme Tools,A-105,,,,0.00,0.00,0.00,0.00,3
+    ok,Birch,B1,,,,0.00,0.00,0.00,0.00,1
+    """
+  expect_triage("", rows, expected)
+}
+
+test "the triage exits with 0 if every flag is harmless" with scenarios {
+  rows = """
+    Acme Tools,A-101,line,3,3.35,10,1,20,9.05,,
+    Acme Tools,A-101,line,7,0.71,,,20,4.97,,
+    Acme Tools,A-101,line,1,12.49,,,5,12.49,,
+    Acme Tools,A-101,total,,,,,,26.51,3.42,29.93
+    Acme Tools,A-102,line,3,0.71,,,20,2.13,,
+    Acme Tools,A-102,line,3,0.71,,,20,2.13,,
+    Acme Tools,A-102,line,250,0.0425,,,20,10.63,,
+    Acme Tools,A-102,total,,,,,,14.89,2.98,17.87
+    Acme Tools,A-103,line,3,0.71,,,20,2.13,,
+    Acme Tools,A-103,line,1,4.18,,,20,4.18,,
+    Acme Tools,A-103,total,,,,,,6.31,1.27,7.58
+    Acme Tools,A-105,line,1,1.03,,,20,1.03,,
+    Acme Tools,A-105,line,1,1.03,,,20,1.03,,
+    Acme Tools,A-105,total,,,,,,2.06,0.41,2.47
+    Once,1,line,2,5,,,20,10,,
+    Once,1,total,,,,,,10,2.02,12.02
+    """
+  expected = """
+    harmless,Once,1,UNEXPLAINED,total tax,17,0.02,0.02,0.02,0.02,0
+    harmless,Acme Tools,A-103,BREAKS,total tax,12,0.01,0.01,0.01,0.01,3
+    ok,Acme Tools,A-101,,,,0.00,0.00,0.00,0.00,3
+    ok,Acme Tools,A-102,,,,0.00,0.00,0.00,0.00,3
+    ok,Acme Tools,A-105,,,,0.00,0.00,0.00,0.00,3
+    """
+  with_tool(() => {
+    expect run_command("--triage", input: with_headings(rows))
+      == CommandResult { stdout: triage_output(expected) }
+  })
+}
+
+test "an invoice is to be checked if its yardsticks disagree" with scenarios {
+  rows = """
+    Cedar,1,line,1,10,,,20,10,,
+    Cedar,1,total,,,,,,10,2,12
+    Cedar,2,line,40,0.33,,,20,13.2,,
+    Cedar,2,total,,,,,,13.2,2.63,15.83
+    Cedar,3,line,40,0.33,,,20,13.2,,
+    Cedar,3,total,,,,,,13.2,3,16.2
+    Dale,1,line,50,0.37,,,20,18.5,,
+    Dale,1,total,,,,,,18.5,3.7,22.2
+    Dale,2,line,50,0.37,,,20,18.5,,
+    Dale,2,total,,,,,,18.5,3.5,22
+    """
+  expected = """
+    query,Cedar,3,UNEXPLAINED,total tax,7,0.20,0.60,0.20,0.60,1
+    check,Cedar,2,UNEXPLAINED,total tax,5,0.01,0.23,-0.17,0.23,1
+    check,Dale,1,DISPUTED,total tax,9,0.00,0.20,0.00,0.20,1
+    check,Dale,2,DISPUTED,total tax,11,0.00,0.20,-0.20,0.00,1
+    ok,Cedar,1,,,,0.00,0.00,0.00,0.00,1
+    """
+  expect_triage("", rows, expected)
+}
+
+test "the triage refuses what the report does, in the same words" with scenarios {
+  too_large = "{one_line}Acme,1,line,{"9".repeat(20)},5,0,\nAcme,1,total,,,,6\n"
+  input = each("", one_line, "{one_line}Acme,1\n", too_large)
+  with_tool(() => {
+    refused = run_command("--triage", input: input)
+    expect refused.exit_code == 2 and refused == run_command("", input: input)
+  })
 }

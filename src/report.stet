@@ -240,7 +240,7 @@ fn summary(how: Convention) -> Text {
     + how.rounding.label
 }
 
-fn step_name(step: Step) -> Text {
+pub fn step_name(step: Step) -> Text {
   match step.part {
     :line(index) => "line {index + 1} {step.figure.name}"
     :subtotal => "subtotal {step.figure.name}"
