@@ -35,6 +35,6 @@ There are none.
 - How far a convention gets is the number of printed amounts that it reproduces before it diverges.
 - A supplier with no invoice that's explained has no likely convention.
 - A warning lists just the amounts that are more than 1.00 out, in the order of the working for the prices that it uses. The closing line counts the invoices that are warned of, if there are any.
-- The triage's tolerance is written as a printed amount is, so `0.050` is 0.05, and `.05`, `+0.05` and `1e2` are refused. So is an option that's given twice.
+- The triage's tolerance is written as a printed amount is, so `0.050` is 0.05, and `.05`, `+0.05` and `1e2` are refused. So is a second `--tolerance`, since one of the two would be skipped.
 - The tolerance applies to each printed amount by itself. If a total row prints no gross, the overcharge of a `harmless` invoice can be up to twice the tolerance.
 - In the triage's CSV, a cell is in double quotes only if it has a comma or a double quote, and every line ends with a line feed. Names are as the report shows them, even one that starts with `=`. Numbers have no plus or thousands separator.

@@ -1,4 +1,4 @@
-// detective [--triage] [FILE]
+// detective [--triage [--tolerance AMOUNT]] [FILE]
 //
 // Exits with 0 if no invoice is flagged, with 1 if any is, and with 2 if there's no full report.
 // With --triage, 1 means that there's an invoice to query or to check.
@@ -7,6 +7,7 @@ import csv
 import io
 import system
 import ./books
+import ./invoice { Cents }
 import ./measure { Tolerance }
 import ./report
 import ./sheet
@@ -15,15 +16,27 @@ import ./triage_csv
 
 // Works out each supplier's tax and rounding convention, and flags the invoices that break it.
 data Options {
-  file: cli.File?,  // the invoices, as CSV (standard input if it's left out)
-  triage: Bool,     // print CSV that says which invoices to query, in place of the report
-}
+  file: cli.File?,   // the invoices, as CSV (standard input if it's left out)
+  triage: Bool,      // print CSV that says which invoices to query, in place of the report
+  tolerance: Text?,  // with --triage, the largest difference to write off (0.05 if it's left out)
+} where triage or tolerance is none, "--tolerance can only be used with --triage"
 
-Options is cli.Cli { file as "FILE" }
-
-const default_tolerance: Tolerance = 0.05
+Options is cli.Cli { file as "FILE", tolerance as "--tolerance AMOUNT" }
 
 type Failure { message: Text }
+
+fn read_tolerance(typed: Str?) -> Tolerance {
+  claim if succeeds {
+    if typed is some(text) { Cents.read(text) == result } else { result == 0.05 }
+  }
+
+  text = typed else return 0.05
+  if sheet.parse_money(text) is some(amount) and amount >= 0 { return amount }
+  fail Failure {
+    message: "the tolerance is \"{text}\", but has to be 0 or more in whole cents, such as 0.05, "
+      + "with up to 15 digits before the point",
+  }
+}
 
 fn read_suppliers(file: cli.File?) -> List<books.Supplier> {
   claim if succeeds {
@@ -87,13 +100,17 @@ fn run_triage(file: cli.File?, tolerance: Tolerance) -> u8 {
 
 fn run(options: Options) -> u8 {
   claim if options.triage { run_report never called } else { run_triage never called }
+  claim before run_triage(_, tolerance) {
+    any read_tolerance(typed) returned given { typed == options.tolerance and given == tolerance }
+  }
+
   claim if succeeds {
     (any run_report(_) returned code { result == code })
       or any run_triage(_, _) returned code { result == code }
   }
 
   if options.triage {
-    run_triage(options.file, default_tolerance)
+    run_triage(options.file, read_tolerance(options.tolerance))
   } else {
     run_report(options.file)
   }
@@ -112,7 +129,7 @@ fn main() -> u8 {
       io.printed() == triage_csv.text_of(sorted.rows).bytes
     }
 
-  options = cli.read<Options>("detective") catch e { return cli.report(e) }
+  options = cli.read<Options>("detective", reject_repeats: true) catch e { return cli.report(e) }
   run(options) catch failure {
     io.report(2, "detective: {system.unquoted_line(failure.message)}")
   }

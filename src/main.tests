@@ -690,3 +690,123 @@ test "the triage refuses what the report does, in the same words" with scenarios
     expect refused.exit_code == 2 and refused == run_command("", input: input)
   })
 }
+
+test "with a tolerance of 0, a cent is queried" with scenarios {
+  rows = """
+    Acme Tools,A-101,line,3,3.35,10,1,20,9.05,,
+    Acme Tools,A-101,line,7,0.71,,,20,4.97,,
+    Acme Tools,A-101,line,1,12.49,,,5,12.49,,
+    Acme Tools,A-101,total,,,,,,26.51,3.42,29.93
+    Acme Tools,A-102,line,3,0.71,,,20,2.13,,
+    Acme Tools,A-102,line,3,0.71,,,20,2.13,,
+    Acme Tools,A-102,line,250,0.0425,,,20,10.63,,
+    Acme Tools,A-102,total,,,,,,14.89,2.98,17.87
+    Acme Tools,A-103,line,3,0.71,,,20,2.13,,
+    Acme Tools,A-103,line,1,4.18,,,20,4.18,,
+    Acme Tools,A-103,total,,,,,,6.31,1.27,7.58
+    Acme Tools,A-105,line,1,1.03,,,20,1.03,,
+    Acme Tools,A-105,line,1,1.03,,,20,1.03,,
+    Acme Tools,A-105,total,,,,,,2.06,0.41,2.47
+    """
+  expected = """
+    query,Acme Tools,A-103,BREAKS,total tax,12,0.01,0.01,0.01,0.01,3
+    ok,Acme Tools,A-101,,,,0.00,0.00,0.00,0.00,3
+    ok,Acme Tools,A-102,,,,0.00,0.00,0.00,0.00,3
+    ok,Acme Tools,A-105,,,,0.00,0.00,0.00,0.00,3
+    """
+  expect_triage("--tolerance 0", rows, expected)
+}
+
+test "heavy rounding is also measured against the unrounded amounts" with scenarios {
+  rows = """
+    Pins,1,line,10000,0.001,,,0,100,,
+    Pins,1,total,,,,,,100,,100
+    Pins,2,line,20000,0.001,,,0,200,,
+    Pins,2,total,,,,,,200.01,,200.01
+    Pins,3,line,200,0.005,,,0,2,,
+    Pins,3,total,,,,,,2,,2
+    Pins,4,line,202,0.005,,,0,2.02,,
+    Pins,4,total,,,,,,2.02,,2.02
+    """
+  expected = """
+    check,Pins,2,UNEXPLAINED,total net,5,0.01,180.01,0.01,180.01,3
+    check,Pins,1,WARNING,total net,3,0.00,90.00,0.00,90.00,3
+    harmless,Pins,4,WARNING,total net,9,0.00,1.01,0.00,1.01,3
+    ok,Pins,3,,,,0.00,0.00,0.00,0.00,3
+    """
+  expect_triage("--tolerance 1.01", rows, expected)
+}
+
+test "the triage quotes names, and measures lines, credits and totals with no gross"
+    with scenarios {
+  rows = """
+    Zed,9,line,2,5,,,20,10,,
+    Zed,9,total,,,,,,10,2.5,
+    "Smith, ""J"" & Co",A-101,line,3,3.35,10,1,20,9.05,,
+    "Smith, ""J"" & Co",A-101,line,7,0.71,,,20,4.97,,
+    "Smith, ""J"" & Co",A-101,line,1,12.49,,,5,12.49,,
+    "Smith, ""J"" & Co",A-101,total,,,,,,26.51,3.42,29.93
+    "Smith, ""J"" & Co",A-102,line,3,0.71,,,20,2.13,,
+    "Smith, ""J"" & Co",A-102,line,3,0.71,,,20,2.13,,
+    "Smith, ""J"" & Co",A-102,line,250,0.0425,,,20,10.63,,
+    "Smith, ""J"" & Co",A-102,total,,,,,,14.89,2.98,17.87
+    "Smith, ""J"" & Co",A-105,line,1,1.03,,,20,1.03,,
+    "Smith, ""J"" & Co",A-105,line,1,1.03,,,20,1.03,,
+    "Smith, ""J"" & Co",A-105,total,,,,,,2.06,0.41,2.47
+    "Smith, ""J"" & Co",L,line,2,5,,,20,10.5,,
+    "Smith, ""J"" & Co",L,line,1,4,,,20,3.5,,
+    "Smith, ""J"" & Co",L,total,,,,,,14,2.8,16.8
+    "Smith, ""J"" & Co",N,line,2,5,,,20,10.5,,
+    "Smith, ""J"" & Co",N,total,,,,,,10.5,2.1,
+    "Smith, ""J"" & Co",C,line,-2,5,,,20,-12,,
+    "Smith, ""J"" & Co",C,total,,,,,,-12,-2.4,-14.4
+    "Smith, ""J"" & Co",D,line,1,10,10,-1.02,20,9,,
+    "Smith, ""J"" & Co",D,total,,,,,,9,1.8,10.8
+    """
+  expected = """
+    query,"Smith, ""J"" & Co",C,UNEXPLAINED,line 1 net,20,2.40,2.40,-2.40,-2.40,3
+    query,Zed,9,UNEXPLAINED,total tax,3,0.50,0.50,0.50,0.50,0
+    query,"Smith, ""J"" & Co",L,UNEXPLAINED,line 1 net,15,0.50,0.50,0.00,0.00,3
+    query,"Smith, ""J"" & Co",N,UNEXPLAINED,line 1 net,18,0.50,0.50,0.60,0.60,3
+    harmless,"Smith, ""J"" & Co",D,UNEXPLAINED,line 1 discount,22,0.02,0.02,0.00,0.00,3
+    ok,"Smith, ""J"" & Co",A-101,,,,0.00,0.00,0.00,0.00,3
+    ok,"Smith, ""J"" & Co",A-102,,,,0.00,0.00,0.00,0.00,3
+    ok,"Smith, ""J"" & Co",A-105,,,,0.00,0.00,0.00,0.00,3
+    """
+  expect_triage("--tolerance 0.1", rows, expected)
+}
+
+const two_cents_over = "{one_line}Acme,1,total,,,,6.02\n"
+
+test "a tolerance is written like a printed amount" with scenarios {
+  (tolerance, exit_code) =
+    each(("0.01", 1), ("-0.00", 1), ("0.02", 0), ("00.020", 0), ("1", 0), ("999999999999999.99", 0))
+  with_tool(() => {
+    expect run_command("--tolerance {tolerance} --triage", input: two_cents_over).exit_code
+      == exit_code
+  })
+}
+
+test "a negative or malformed tolerance is refused" with scenarios {
+  tolerance = each("0.005", "-0.01", "", ".05", "1.", "+1", "1e2", "0,05", "5%", "1000000000000000")
+  message = "the tolerance is \"{tolerance}\", but has to be 0 or more in whole cents, such as "
+    + "0.05, with up to 15 digits before the point"
+  with_tool(() => {
+    expect run_command("--triage --tolerance={tolerance}", input: two_cents_over)
+      == refusal(message)
+  })
+}
+
+test "a tolerance needs --triage and a value, and can't be given twice" with scenarios {
+  options = each(
+    "--tolerance 0.05",
+    "--triage --tolerance",
+    "--tolerance --triage",
+    "--triage --tolerance -1",
+    "--triage --tolerance x --tolerance 1",
+  )
+  with_tool(() => {
+    ran = run_command(options, input: two_cents_over)
+    expect ran.exit_code == 2 and ran.stdout == "" and ran.stderr.contains("tolerance")
+  })
+}

@@ -78,13 +78,17 @@ pub fn Row.number_in(self, column: Column) -> Number? {
   @parsed(column, "a number such as 3 or -0.125", cell => Number.of(Text(cell)))
 }
 
+pub fn parse_money(text: Str) -> Money? {
+  Money.of(try invoice.Cents.read(try Number.of(Text(text))))
+}
+
 pub fn Row.money_in(self, column: Column) -> Money? {
   // A cell that isn't blank is read exactly, or refused.
   claim if succeeds { (result is none) == not @cells.has(column) }
   claim if succeeds and result is some(amount) { invoice.Cents.read(@cells[column]) == amount }
 
   wanted = "whole cents, such as 1234.50, with up to 15 digits before the point"
-  @parsed(column, wanted, cell => Money.of(try invoice.Cents.read(try Number.of(Text(cell)))))
+  @parsed(column, wanted, parse_money)
 }
 
 spec fn is_percentage(cell: Str, percent: invoice.SixPlaces) -> Bool {
