@@ -810,3 +810,16 @@ test "a tolerance needs --triage and a value, and can't be given twice" with sce
     expect ran.exit_code == 2 and ran.stdout == "" and ran.stderr.contains("tolerance")
   })
 }
+
+test "the triage and its exit code agree with a plain version" (seed: u32) with scenarios {
+  set_time_limit(120s)
+  drawn = spreadsheets.draw(seed)
+
+  // A drawn mistake is of 0.01 or 9.00, so some gaps are exactly the tolerance.
+  tolerance = [0, 1, 5, 899, 900][seed % 5]
+  (exit_code, rows) = plain_report.expected_triage(drawn.suppliers, tolerance)
+  with_tool(() => {
+    ran = run_command("--triage --tolerance {Cents.units(tolerance)}", input: drawn.text)
+    expect ran == CommandResult { exit_code: u8(exit_code), stdout: triage_output(rows.join("\n")) }
+  })
+}

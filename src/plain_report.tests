@@ -1,10 +1,10 @@
-// A slow, plain version of the report, written from README.md and NOTES.md. It takes its amounts
-// from Python and its list of conventions from the program, and shares no other code with it.
+// A slow, plain version of the report and the triage, written from the owner's rules. It takes its
+// amounts from Python and its list of conventions from the program, and shares no other code.
 import printf
 import ./arithmetic { Arithmetic }
 import ./books { Supplier }
 import ./convention { Convention }
-import ./invoice { Figure, Invoice, Money, Printed, Step }
+import ./invoice { Cents, Figure, Invoice, Money, Printed, Step }
 
 // Conventions are named by their index here, which is in the order that settles ties.
 const conventions = convention.all()
@@ -131,11 +131,13 @@ fn Worked.flag(self, likely: [Int]) -> List<Text> {
   lines
 }
 
+fn unrounded(like: Int) -> Int {
+  those(how => choices(how) == [choices(like)[0], "total", "display", "half-up"])[0]
+}
+
 // Returns nothing if its total is near the unrounded one.
 fn Worked.warning(self, first_likely: Int) -> List<Text> {
-  unrounded =
-    those(how => choices(how) == [choices(first_likely)[0], "total", "display", "half-up"])
-  far = @working(unrounded[0])
+  far = @working(unrounded(first_likely))
     .filter(((printed, excess)) => printed.step.part is :total and excess.abs() > 100)
   if far.is_empty() { return [] }
 
@@ -146,7 +148,10 @@ fn Worked.warning(self, first_likely: Int) -> List<Text> {
   lines + far.map(((printed, excess)) => amount_row(printed, excess))
 }
 
-fn supplier_lines(supplier: Supplier) -> List<Text> {
+// `best` is how many of a supplier's invoices each of its likely conventions matches.
+data Scored { invoices: List<Worked>, best: Int, likely: List<Int> }
+
+fn scored(supplier: Supplier) -> Scored {
   invoices = supplier.invoices.map(entry => {
     steps = entry.printed.map(printed => printed.step)
     Worked { entry, expected: Arithmetic.recompute(entry.terms, steps, conventions) }
@@ -154,7 +159,17 @@ fn supplier_lines(supplier: Supplier) -> List<Text> {
 
   scores = List.filled_by(conventions.size, how => invoices.count(worked => worked.matches(how)))
   best = scores.max() else 0
-  likely = those(how => scores[how] == best and best > 0)
+  Scored { invoices, best, likely: those(how => scores[how] == best and best > 0) }
+}
+
+// Returns what the report says about this invoice, if anything.
+fn Worked.notice(self, likely: [Int]) -> List<Text> {
+  flag = @flag(likely)
+  if flag.is_empty() { @warning(likely[0]) } else { flag }
+}
+
+fn supplier_lines(supplier: Supplier) -> List<Text> {
+  Scored { invoices, best, likely } = scored(supplier)
   share = "{best} of {invoices.size.with_noun("invoice")}"
   var lines: List<Text> = [supplier.name]
   lines.push(match likely.size {
@@ -164,10 +179,7 @@ fn supplier_lines(supplier: Supplier) -> List<Text> {
   })
 
   if best > 0 { lines.push("table of {likely}") }
-  lines + invoices.flat_map(worked => {
-    flag = worked.flag(likely)
-    if flag.is_empty() { worked.warning(likely[0]) } else { flag }
-  })
+  lines + invoices.flat_map(worked => worked.notice(likely))
 }
 
 // Returns the exit code, and the report in the form that `without_layout` gives.
@@ -181,6 +193,83 @@ pub fn expected(suppliers: [Supplier]) -> (Int, List<Text>) {
   ending = if warned > 0 { ", {warned} with large rounding" } else { "" }
   lines.push("{checked.with_noun("invoice")} checked, {flagged} flagged{aside}{ending}.")
   (min(flagged, 1), lines.map(line => single_spaced(printf.replace_control_chars(line))))
+}
+
+fn Worked.yardsticks(self, likely: [Int]) -> List<Int> {
+  usual = if likely.is_empty() {
+    those(_ => true).sorted_by(how => @rank(how))[..1]
+  } else {
+    likely
+  }
+
+  exact = unrounded(usual[0])
+  for index, printed in @entry.printed {
+    moved = @expected[usual[0]][index].units - @expected[exact][index].units
+    if printed.step.part is :total and moved.abs() > 100 { return usual + [exact] }
+  }
+
+  copy usual
+}
+
+fn Worked.overcharge(self, how: Int) -> Int {
+  totals = @working(how).filter(((printed, _)) => printed.step.part is :total)
+  gross = totals.filter(((printed, _)) => printed.step.figure is :gross)
+  counted = if gross.is_empty() { totals } else { gross }
+  counted.sum(((_, excess)) => excess)
+}
+
+// Reads the flag, the step and the row out of what the report says.
+fn notice_cells(notice: [Text]) -> Text {
+  heading = notice.find_where(line => line.starts_with("step row")) else return ",,"
+  flag = ["UNEXPLAINED", "BREAKS", "DISPUTED"].first_where(word => notice[0].contains(word))
+  words = notice[heading + 1].words().list()
+  "{flag else "WARNING"},{words[..words.size - 4].join(" ")},{words[words.size - 4]}"
+}
+
+fn name_cell(name: Str) -> Text {
+  cell = printf.replace_control_chars(name).replace("\"", "\"\"")
+  if cell.contains(",") or cell.contains("\"") { "\"{cell}\"" } else { cell }
+}
+
+const actions: List<Text> = ["query", "check", "harmless", "ok"]
+
+fn action(gaps: [Int], tolerance: Int) -> Str {
+  if gaps.all(gap => gap == 0) { return "ok" }
+  if gaps.all(gap => gap <= tolerance) { return "harmless" }
+  if gaps.all(gap => gap > tolerance) { "query" } else { "check" }
+}
+
+fn ends_of(sorted: [Int]) -> Text {
+  "{Cents.units(sorted[0])},{Cents.units(sorted[sorted.size - 1])}"
+}
+
+// Returns the exit code and the triage's rows, for a tolerance in cents.
+pub fn expected_triage(suppliers: [Supplier], tolerance: Int) -> (Int, List<Text>) {
+  var rows = List<((Int, Int, Int), Text)>()
+  for supplier in suppliers {
+    Scored { invoices, best, likely } = scored(supplier)
+    for worked in invoices {
+      against = worked.yardsticks(likely)
+      gaps = against
+        .map(how => worked.working(how).map(((_, excess)) => excess.abs()).max() else 0)
+        .sorted()
+      chosen = action(gaps, tolerance)
+      cells: List<Text> = [
+        chosen,
+        name_cell(supplier.name),
+        name_cell(worked.entry.number),
+        notice_cells(worked.notice(likely)),
+        ends_of(gaps),
+        ends_of(against.map(how => worked.overcharge(how)).sorted()),
+        "{best}",
+      ]
+      stage = actions.find(chosen) else panic("every action is listed")
+      rows.push(((stage, -gaps[gaps.size - 1], rows.size), cells.join(",")))
+    }
+  }
+
+  lines = rows.sorted().map(((_, line)) => line)
+  (min(lines.count(line => line.starts_with("query") or line.starts_with("check")), 1), lines)
 }
 
 fn single_spaced(line: Str) -> Text { line.words().list().join(" ") }
