@@ -27,6 +27,22 @@ test "$code" = 1
 grep -oE '^(Acme|Shop[0-9]+|  Invoice [0-9]+ (BREAKS|is [A-Z]+))' report | diff expected -
 test "$(tail -n 1 report)" = '1,400 invoices checked, 485 flagged (375 unexplained).'
 
+# The triage has one row for each invoice. Every wrong one is 1.00 out, so they keep their order.
+code=0
+"$PROGRAM" --triage invoices.csv > triage || code=$?
+test "$code" = 1
+awk -F, '
+$3 != "total" { next }
+{ evidence = $1 == "Acme" ? 715 : $7 == 6 }
+$7 == 6 { right = right "ok," $1 "," $2 ",,,,0.00,0.00,0.00,0.00," evidence "\n"; next }
+{
+  flag = $7 == 5 ? "BREAKS" : "UNEXPLAINED"
+  printf "query,%s,%s,%s,total gross,%d,1.00,1.00,", $1, $2, flag, NR
+  printf "%d.00,%d.00,%d\n", $7 - 6, $7 - 6, evidence
+}
+END { printf "%s", right }' invoices.csv > expected
+tail -n +2 triage | diff expected -
+
 # A mistake in the very last row still gets the whole file refused.
 echo 'Acme,1,line,1,five,20,' >> invoices.csv
 code=0

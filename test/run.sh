@@ -9,16 +9,23 @@ test "$code" = 1
 diff "$examples/report.txt" report
 
 code=0
+"$PROGRAM" --triage "$examples/invoices.csv" > triage || code=$?
+test "$code" = 1
+diff "$examples/triage.csv" triage
+
+code=0
 "$PROGRAM" missing.csv 2> error || code=$?
 test "$code" = 2
 grep -q 'no such file or folder' error
 
 # A report that can't be written mustn't look like a finished run.
 if [ -c /dev/full ]; then
-  code=0
-  "$PROGRAM" "$examples/invoices.csv" > /dev/full 2> error || code=$?
-  test "$code" = 2
-  grep -q 'the report is incomplete' error
+  for option in '' --triage; do
+    code=0
+    "$PROGRAM" $option "$examples/invoices.csv" > /dev/full 2> error || code=$?
+    test "$code" = 2
+    grep -q 'the report is incomplete' error
+  done
 fi
 
 "$PROGRAM" --help | grep -q usage
