@@ -88,14 +88,15 @@ fn run_triage(file: cli.File?, tolerance: Tolerance) -> u8 {
       (any read_suppliers(_) returned all_read { all_read == checked })
         and allowed == tolerance
         and io.printed() == triage_csv.text_of(sorted.rows).bytes
-        and result == if sorted.rows.all(row => row.action is :harmless | :ok) { 0 } else { 1 }
+        and result
+          == if sorted.rows.all(row => row.assessment.action is :harmless | :ok) { 0 } else { 1 }
     }
   }
 
   suppliers = read_suppliers(file)
   sorted = triage.sort_out(suppliers, tolerance) catch e { fail Failure { message: e.message } }
   print_all(triage_csv.text_of(sorted.rows))
-  if sorted.rows.any(row => row.action is :query | :check) { 1 } else { 0 }
+  if sorted.rows.any(row => row.assessment.action is :query | :check) { 1 } else { 0 }
 }
 
 fn run(options: Options) -> u8 {

@@ -13,7 +13,7 @@ spec fn cents_over(trial: Trial, how: Convention, index: Int) -> Int {
 }
 
 // No printed amount is more than this many cents from what the convention gives.
-pub spec fn is_within(trial: Trial, how: Convention, cents: Int) -> Bool {
+spec fn is_within(trial: Trial, how: Convention, cents: Int) -> Bool {
   every index in 0..trial.invoice.printed.size { -cents <= cents_over(trial, how, index) <= cents }
 }
 
@@ -27,7 +27,7 @@ fn excesses(trial: Trial, how: Convention) -> List<Cents> {
 }
 
 // Returns the largest difference in any printed amount, ignoring its sign.
-pub fn gap(trial: Trial, how: Convention) -> Cents {
+fn gap(trial: Trial, how: Convention) -> Cents {
   claim result >= 0
   claim is_within(trial, how, result.units) and not is_within(trial, how, result.units - 1)
 
@@ -35,15 +35,21 @@ pub fn gap(trial: Trial, how: Convention) -> Cents {
     else panic("an invoice has a printed amount")
 }
 
-// Returns none if the total row doesn't print this figure.
-fn total_excess(trial: Trial, how: Convention, figure: Figure) -> Cents? {
-  spec step = Step { part: :total, figure }
-  claim (result is none) == every printed in trial.invoice.printed { printed.step != step }
-  claim if result is some(excess) {
-    any index, printed in trial.invoice.printed {
-      printed.step == step and excess.units == cents_over(trial, how, index)
-    }
+spec fn total_prints(trial: Trial, figure: Figure) -> Bool {
+  any printed in trial.invoice.printed { printed.step == Step { part: :total, figure } }
+}
+
+// The total row's figure is this many cents too high. One that isn't printed counts as 0.
+spec fn is_total_over_by(trial: Trial, how: Convention, figure: Figure, cents: Int) -> Bool {
+  if not total_prints(trial, figure) { return cents == 0 }
+  any index, printed in trial.invoice.printed {
+    printed.step == Step { part: :total, figure } and cents == cents_over(trial, how, index)
   }
+}
+
+fn total_excess(trial: Trial, how: Convention, figure: Figure) -> Cents? {
+  claim (result is not none) == total_prints(trial, figure)
+  claim is_total_over_by(trial, how, figure, (result else 0).units)
 
   index =
     try trial.invoice.printed.find_where(printed => printed.step == Step { part: :total, figure })
@@ -51,7 +57,16 @@ fn total_excess(trial: Trial, how: Convention, figure: Figure) -> Cents? {
 }
 
 // It's negative if the bookkeeper is charged too little or credited too much.
-pub fn overcharge(trial: Trial, how: Convention) -> Cents {
+fn overcharge(trial: Trial, how: Convention) -> Cents {
+  claim if total_prints(trial, :gross) {
+    is_total_over_by(trial, how, :gross, result.units)
+  } else {
+    any in_net: Int {
+      is_total_over_by(trial, how, :net, in_net)
+        and is_total_over_by(trial, how, :tax, result.units - in_net)
+    }
+  }
+
   if total_excess(trial, how, :gross) is some(excess) { return excess }
   (total_excess(trial, how, :net) else 0) + (total_excess(trial, how, :tax) else 0)
 }
@@ -59,7 +74,7 @@ pub fn overcharge(trial: Trial, how: Convention) -> Cents {
 // The least and the greatest of an amount, over all of an invoice's yardsticks.
 pub data Span { least: Cents, greatest: Cents }
 
-pub fn Span.of(amounts: [Cents]) -> Span {
+fn Span.of(amounts: [Cents]) -> Span {
   require amounts.size > 0
   claim amounts.has(result.least) and amounts.has(result.greatest)
   claim every amount in amounts { result.least <= amount <= result.greatest }
@@ -73,8 +88,29 @@ pub fn Span.of(amounts: [Cents]) -> Span {
 // The triage lists its rows in this order.
 pub type Action = query | check | harmless | ok
 
-pub fn action_for(gaps: Span, tolerance: Tolerance) -> Action {
+fn action_for(gaps: Span, tolerance: Tolerance) -> Action {
   if gaps.greatest == 0 { return :ok }
   if gaps.greatest <= tolerance { return :harmless }
   if gaps.least > tolerance { :query } else { :check }
+}
+
+pub data Assessment { action: Action, gap: Span, overcharge: Span }
+
+pub fn assess(trial: Trial, yardsticks: [Convention], tolerance: Tolerance) -> Assessment {
+  require yardsticks.size > 0
+  claim result.gap == Span.of(yardsticks.map(how => gap(trial, how)))
+  claim result.overcharge == Span.of(yardsticks.map(how => overcharge(trial, how)))
+
+  claim (result.action is :ok) == every how in yardsticks { trial.is_reproduced_by(how) }
+  claim (result.action is :ok | :harmless)
+    == every how in yardsticks { is_within(trial, how, tolerance.units) }
+  claim (result.action is :query)
+    == every how in yardsticks { not is_within(trial, how, tolerance.units) }
+
+  gaps = Span.of(yardsticks.map(how => gap(trial, how)))
+  Assessment {
+    action: action_for(gaps, tolerance),
+    gap: gaps,
+    overcharge: Span.of(yardsticks.map(how => overcharge(trial, how))),
+  }
 }

@@ -3,7 +3,7 @@ import ./books { Supplier }
 import ./convention { Convention }
 import ./evidence
 import ./invoice { Printed }
-import ./measure { Action, Span, Tolerance, action_for, gap, is_within, overcharge }
+import ./measure { Action, Assessment, Tolerance, assess }
 import ./report { are_trials_of }
 import ./trial { Difference, Trial }
 import ./verdict { Reason, is_likely, is_warning_due, reason_due, reproduced }
@@ -13,12 +13,10 @@ import ./yardstick { is_yardstick, yardsticks }
 pub type Notice = flag(Reason, Printed) | warning(Printed) | nothing
 
 pub data Row {
-  action: Action,
   supplier: Text,
   number: Text,
   notice: Notice,
-  gap: Span,
-  overcharge: Span,
+  assessment: Assessment,
   evidence: Int,  // how many of the supplier's invoices a likely convention matches
 }
 
@@ -40,25 +38,18 @@ spec fn is_notice_due(notice: Notice, trials: [Trial], tried: Trial) -> Bool {
   }
 }
 
-spec fn is_always_within(tried: Trial, likely: [Convention], cents: Int) -> Bool {
-  every how: Convention {
-    not is_yardstick(tried, likely, how) or is_within(tried, how, cents)
+// Nothing is written off if any amount is over the tolerance by any yardstick.
+spec fn is_safe(action: Action, tried: Trial, likely: [Convention], tolerance: Tolerance) -> Bool {
+  opaque
+  action is :query | :check or every how: Convention {
+    not is_yardstick(tried, likely, how) or every index, printed in tried.invoice.printed {
+      excess = printed.amount.units - tried.expected[how][index].units
+      -tolerance.units <= excess <= tolerance.units
+    }
   }
 }
 
-spec fn is_ever_within(tried: Trial, likely: [Convention], cents: Int) -> Bool {
-  any how: Convention {
-    is_yardstick(tried, likely, how) and is_within(tried, how, cents)
-  }
-}
-
-spec fn action_due(tried: Trial, likely: [Convention], tolerance: Tolerance) -> Action {
-  if is_always_within(tried, likely, 0) { return :ok }
-  if is_always_within(tried, likely, tolerance.units) { return :harmless }
-  if is_ever_within(tried, likely, tolerance.units) { :check } else { :query }
-}
-
-// It has each invoice's flag or warning and its action, in one row for each.
+// It has each invoice's flag or warning and its assessment, in one row for each.
 spec fn is_batch_for(batch: Batch, supplier: Supplier, tolerance: Tolerance) -> Bool {
   opaque
   are_trials_of(batch.trials, supplier)
@@ -68,7 +59,8 @@ spec fn is_batch_for(batch: Batch, supplier: Supplier, tolerance: Tolerance) -> 
       row.supplier == supplier.name
         and row.number == supplier.invoices[index].number
         and is_notice_due(row.notice, batch.trials, batch.trials[index])
-        and row.action == action_due(batch.trials[index], batch.likely, tolerance)
+        and row.assessment == assessment_for(batch.trials[index], batch.likely, tolerance)
+        and is_safe(row.assessment.action, batch.trials[index], batch.likely, tolerance)
         and (batch.likely.size > 0 or row.evidence == 0)
         and every how in batch.likely { row.evidence == reproduced(batch.trials, how) }
     }
@@ -83,7 +75,7 @@ pub spec fn is_triage_of(triage: Triage, suppliers: [Supplier], tolerance: Toler
     and is_permutation(triage.rows, triage.batches.flat_map(batch => batch.rows))
 }
 
-spec fn is_worse(a: Row, b: Row) -> Bool {
+spec fn is_worse(a: Assessment, b: Assessment) -> Bool {
   if a.action == b.action { return a.gap.greatest > b.gap.greatest }
   a.action is :query or b.action is :ok or (a.action is :check and b.action is :harmless)
 }
@@ -92,7 +84,9 @@ pub fn sort_out(suppliers: [Supplier], tolerance: Tolerance) -> Triage {
   claim if succeeds { is_triage_of(result, suppliers, tolerance) }
   claim if succeeds {
     every later in 0..result.rows.size {
-      every earlier in 0..later { not is_worse(result.rows[later], result.rows[earlier]) }
+      every earlier in 0..later {
+        not is_worse(result.rows[later].assessment, result.rows[earlier].assessment)
+      }
     }
   }
 
@@ -105,8 +99,9 @@ pub fn sort_out(suppliers: [Supplier], tolerance: Tolerance) -> Triage {
   }
 
   // The sort is stable, so ties keep the report's order.
-  rows =
-    batches.flat_map(batch => batch.rows).sorted_by(row => (Int(row.action), -row.gap.greatest))
+  rows = batches
+    .flat_map(batch => batch.rows)
+    .sorted_by(row => (Int(row.assessment.action), -row.assessment.gap.greatest))
   Triage { rows, batches: proof_only(batches) }
 }
 
@@ -118,14 +113,11 @@ fn batch_for(supplier: Supplier, tolerance: Tolerance) -> Batch {
   matched = if found.likely.first() is some(how) { verdict.score(trials, how) } else { 0 }
   rows = List.filled_by(trials.size, index => {
     tried = trials[index]
-    measured = assess(tried, found.likely, tolerance)
     Row {
-      action: measured.action,
       supplier: supplier.name,
       number: tried.invoice.number,
       notice: notice_for(tried, found.likely, found.reasons[index], found.warnings[index]),
-      gap: measured.gap,
-      overcharge: measured.overcharge,
+      assessment: assessment_for(tried, found.likely, tolerance),
       evidence: matched,
     }
   })
@@ -133,35 +125,17 @@ fn batch_for(supplier: Supplier, tolerance: Tolerance) -> Batch {
   Batch { trials: proof_only(trials), likely: found.likely, rows }
 }
 
-data Assessment { action: Action, gap: Span, overcharge: Span }
-
-fn assess(tried: Trial, likely: [Convention], tolerance: Tolerance) -> Assessment {
-  claim result.action == action_due(tried, likely, tolerance)
-
-  // Nothing is written off if any amount is over the tolerance by any yardstick.
-  claim if result.action is :harmless | :ok {
-    every how: Convention {
-      if is_yardstick(tried, likely, how) {
-        every index, printed in tried.invoice.printed {
-          excess = printed.amount.units - tried.expected[how][index].units
-          -tolerance.units <= excess <= tolerance.units
-        }
-      }
-    }
-  }
+fn assessment_for(tried: Trial, likely: [Convention], tolerance: Tolerance) -> Assessment {
+  claim result == assess(tried, yardsticks(tried, likely), tolerance)
+  claim is_safe(result.action, tried, likely, tolerance)
 
   // No supplier is queried over an invoice that one of its likely conventions reproduces.
   claim if result.action is :query {
     every how in likely { not tried.is_reproduced_by(how) }
   }
 
-  against = yardsticks(tried, likely)
-  gaps = Span.of(against.map(how => gap(tried, how)))
-  Assessment {
-    action: action_for(gaps, tolerance),
-    gap: gaps,
-    overcharge: Span.of(against.map(how => overcharge(tried, how))),
-  }
+  prove every how in likely { is_yardstick(tried, likely, how) }
+  assess(tried, yardsticks(tried, likely), tolerance)
 }
 
 fn notice_for(tried: Trial, likely: [Convention], reason: Reason?, warned: [Difference]) -> Notice {

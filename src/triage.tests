@@ -1,4 +1,5 @@
 import ./invoice { Invoice, Money }
+import ./measure { Span }
 import ./samples { bolts, pins }
 
 // The bolts' tax is 0.86 by line. The conventions that give that give nothing else.
@@ -13,7 +14,8 @@ fn supplier(name: Str, taxes: [Money]) -> Supplier {
 
 test "rows go by action and then by the largest gap, and ties keep the report's order" {
   suppliers = [supplier("B", [0.86, 0.96, 0.87, 0.86, 2]), supplier("A", [0.76, 0.86, 0.86, 0.84])]
-  expect sort_out(suppliers, 0.05).rows.map(row => "{row.action.name} {row.supplier}{row.number}")
+  expect sort_out(suppliers, 0.05).rows
+      .map(row => "{row.assessment.action.name} {row.supplier}{row.number}")
     == [
       "query B5", "query B2", "query A1", "harmless A4", "harmless B3", "ok B1", "ok B4", "ok A2",
       "ok A3",
@@ -22,10 +24,12 @@ test "rows go by action and then by the largest gap, and ties keep the report's 
 
 test "a query comes before a check that has a larger gap" {
   suppliers = [Supplier { name: "A", invoices: [pins(:net, 100).invoice] }, supplier("B", [1])]
-  expect sort_out(suppliers, 0.05).rows.map(row => (row.action, row.gap, row.evidence)) == [
-    (:query, Span { least: 0.10, greatest: 0.10 }, 0),
-    (:check, Span { least: 0, greatest: 90 }, 1),
-  ]
+  expect sort_out(suppliers, 0.05).rows
+      .map(row => (row.assessment.action, row.assessment.gap, row.evidence))
+    == [
+      (:query, Span { least: 0.10, greatest: 0.10 }, 0),
+      (:check, Span { least: 0, greatest: 90 }, 1),
+    ]
 }
 
 test "the tolerance changes the action, and never the flag or the warning" {
@@ -36,7 +40,7 @@ test "the tolerance changes the action, and never the flag or the warning" {
   )
   invoices = [pins(:net, 100).invoice, pins(:net, 77).invoice]
   rows = sort_out([Supplier { name: "A", invoices }, supplier("B", [0.86, 0.86])], tolerance).rows
-  expect rows.map(row => row.action) == actions
+  expect rows.map(row => row.assessment.action) == actions
   expect rows.map(row => row.notice).has(:flag(:unexplained, invoices[1].printed[0]))
   expect rows.map(row => row.notice).has(:warning(invoices[0].printed[0]))
   expect rows[2..].all(row => row.notice is :nothing and row.evidence == 2)

@@ -1,5 +1,6 @@
 // Writes the triage's rows as CSV.
 import printf
+import ./measure { Assessment }
 import ./report { step_name }
 import ./triage { Notice, Row }
 
@@ -15,9 +16,9 @@ pub fn text_of(rows: [Row]) -> Text {
 }
 
 fn line_for(row: Row) -> Text {
-  "{row.action.name},{name_cell(row.supplier)},{name_cell(row.number)},{notice_cells(row.notice)},"
-    + "{row.gap.least},{row.gap.greatest},{row.overcharge.least},{row.overcharge.greatest},"
-    + "{row.evidence}\n"
+  Assessment { action, gap, overcharge } = row.assessment
+  "{action.name},{name_cell(row.supplier)},{name_cell(row.number)},{notice_cells(row.notice)},"
+    + "{gap.least},{gap.greatest},{overcharge.least},{overcharge.greatest},{row.evidence}\n"
 }
 
 // Returns the flag, the step and the row.
