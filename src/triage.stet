@@ -90,6 +90,15 @@ pub fn sort_out(suppliers: [Supplier], tolerance: Tolerance) -> Triage {
     }
   }
 
+  // Ties keep the report's order.
+  claim if succeeds {
+    keeps_ties(
+      result.rows,
+      result.batches.flat_map(batch => batch.rows),
+      (a, b) => is_worse(a.assessment, b.assessment),
+    )
+  }
+
   var batches = List<Batch>()
   for index, supplier in suppliers {
     invariant batches.size == index
@@ -98,7 +107,6 @@ pub fn sort_out(suppliers: [Supplier], tolerance: Tolerance) -> Triage {
     batches.push(batch_for(supplier, tolerance))
   }
 
-  // The sort is stable, so ties keep the report's order.
   rows = batches
     .flat_map(batch => batch.rows)
     .sorted_by(row => (Int(row.assessment.action), -row.assessment.gap.greatest))
@@ -128,6 +136,11 @@ fn batch_for(supplier: Supplier, tolerance: Tolerance) -> Batch {
 fn assessment_for(tried: Trial, likely: [Convention], tolerance: Tolerance) -> Assessment {
   claim result == assess(tried, yardsticks(tried, likely), tolerance)
   claim is_safe(result.action, tried, likely, tolerance)
+
+  // An invoice is only ok if its supplier has likely conventions, and they all reproduce it.
+  claim if result.action is :ok {
+    likely.size > 0 and every how in likely { tried.is_reproduced_by(how) }
+  }
 
   // No supplier is queried over an invoice that one of its likely conventions reproduces.
   claim if result.action is :query {
