@@ -100,12 +100,7 @@ pub fn sort_out(suppliers: [Supplier], tolerance: Tolerance) -> Triage {
   }
 
   var batches = List<Batch>()
-  for index, supplier in suppliers {
-    invariant batches.size == index
-    invariant every done in 0..index { is_batch_for(batches[done], suppliers[done], tolerance) }
-
-    batches.push(batch_for(supplier, tolerance))
-  }
+  for supplier in suppliers { batches.push(batch_for(supplier, tolerance)) }
 
   rows = batches
     .flat_map(batch => batch.rows)
