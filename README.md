@@ -6,7 +6,7 @@ Building needs Python 3.11 or later and a C compiler. Keep the folder main.forei
     stet build
     tmp/main examples/invoices.csv
 
-That prints [this report](examples/report.txt). With no file, it reads standard input. It exits with 0 if nothing is flagged, 1 if something is, and 2 if the input is refused or the report can't be written. Any other code is a crash. Allow 4 to 15 seconds for 1,000 invoice lines. It takes longer with more printed amounts and shorter invoices.
+That prints [this report](examples/report.txt). With no file, it reads standard input. It exits with 0 if nothing is flagged, 1 if something is, and 2 if the input is refused or the report can't be written. Any other code is a crash. To learn which invoices to query, and for how much, use [`--triage`](#the-triage). Allow 4 to 15 seconds for 1,000 invoice lines. It takes longer with more printed amounts and shorter invoices.
 
 ## The input
 Use one UTF-8 CSV file like [the example](examples/invoices.csv), with commas between cells and numbers such as `1234.50`. Every row has a `supplier`, an `invoice` number and a `kind`:
@@ -56,6 +56,38 @@ The candidates for a flagged invoice are the likely conventions that don't repro
 
 An invoice that isn't flagged gets a **warning** if an amount on its total row is more than 1.00 from the unrounded one, as when 10,000 at 0.001 is billed as 100.00. The unrounded amounts are what amounts by `total`, tax by `display` and `half-up` give, with the prices of the supplier's first likely convention, in the order of step 5. A warning isn't a flag, and doesn't change the exit code.
 
+## The triage
+`--triage` prints CSV in place of the report, with one row for every invoice and the worst first:
+
+    tmp/main --triage --tolerance 0.05 examples/invoices.csv
+
+    action,supplier,invoice,flag,step,row,gap_min,gap_max,overcharge_min,overcharge_max,evidence
+    query,Acme Tools,A-104,UNEXPLAINED,line 2 net,14,3.24,3.24,3.24,3.24,3
+    harmless,Acme Tools,A-103,BREAKS,total tax,12,0.01,0.01,0.01,0.01,3
+    ok,Acme Tools,A-101,,,,0.00,0.00,0.00,0.00,3
+    ok,Acme Tools,A-102,,,,0.00,0.00,0.00,0.00,3
+    ok,Acme Tools,A-105,,,,0.00,0.00,0.00,0.00,3
+    ok,Corner Cafe,77,,,,0.00,0.00,0.00,0.00,1
+
+The tolerance is the largest difference that you'll write off. It's 0.05 unless you give it, in whole cents, and may be 0. The exit code is 1 if any row is `query` or `check`, and otherwise 0. It's 2 as for the report, and also for a tolerance that's negative, malformed or given without `--triage`.
+
+An invoice's **yardsticks** are its supplier's likely conventions or, if there are none, the one that the report compares it with. If the first of them, in the order of step 5, gives more than 1.00 above or below the unrounded amount for anything that's printed on the total row, the unrounded convention with the same prices is a yardstick too. Under one yardstick:
+
+- The **gap** is the largest difference in any printed amount, on any row, ignoring its sign.
+- The **overcharge** is the total row's printed gross less the expected one. If that row prints no gross, it's the differences in its net and tax together, where they're printed. It's negative if you're charged too little or credited too much.
+
+| Column | |
+|-|-|
+| `action` | The first that fits: `ok` if the gap is zero under every yardstick, `harmless` if it's at most the tolerance under every one, `query` if it's over the tolerance under every one, and `check` if they disagree. |
+| `flag` | The report's flag, or WARNING for large rounding. The tolerance never changes it. |
+| `step`, `row` | Those of the first amount in that flag's or warning's table. |
+| `gap_min` to `overcharge_max` | The least and the greatest over all of the yardsticks. Overcharges are compared with their signs. |
+| `evidence` | How many of the supplier's invoices a likely convention matches, or 0 if there's none. |
+
+Rows go `query`, `check`, `harmless`, `ok`. Within an action the largest `gap_max` comes first, and ties keep the report's order.
+
+**Where `evidence` is low, the amounts are a guess, and a mistake that mimics a convention can be `ok`.**
+
 ## What's proved
 **Reading,** from the point where the file has been split into rows and cells:
 
@@ -77,10 +109,19 @@ An invoice that isn't flagged gets a **warning** if an amount on its total row i
 - Each supplier has a section, with a flag or a warning for each invoice that's judged to need one and for no other. So an invoice that nothing explains is always printed as UNEXPLAINED. This proof stops at the first line of a flag or a warning.
 - If the whole report is written, the exit code is 0 when no invoice is flagged and 1 when any is. If the file is refused or the report can't be written, it's 2.
 
+**The triage,** given the amounts that Python computes, and up to the point where a row is written out as cells:
+
+- Every invoice has exactly one row. Its flag or warning follows the same rules as in the report, whatever the tolerance.
+- An invoice is never `harmless` or `ok` if any printed amount is more than the tolerance from what any of its yardsticks gives.
+- An invoice is only `ok` if its supplier has likely conventions and they all reproduce it. It's never `query` if one of them does.
+- The yardsticks, the action, the gaps, the overcharges, the evidence and the order of the rows are as described above.
+- The tolerance that's used is the one that you gave, or else 0.05. If all the rows are written, nothing is printed but them and the heading, and the exit code is 1 exactly when one is `query` or `check`.
+
 The proofs don't cover a run that crashes, and don't say that a good file is accepted. It's checked on every call that Python's answer has the right number of amounts, each in whole cents.
 
 ## What's only tested
 - Python's arithmetic, against cases worked by hand and against a version in exact fractions. That's on generated invoices under every convention, with percentages of up to 6 decimal places and quantities and prices of up to 12. That version uses the same formulas, so splitting a gross price is also checked against the same sale priced before tax. Other generated tests check that a credit note undoes its invoice, that a fixed discount goes the right way, and that under amounts by `discount` the rates' shares add up to the invoice's discount. Dropping the sign of an expected discount is part of this arithmetic.
 - Splitting the file into rows and cells, numbering the rows, and accepting good files, on generated spreadsheets with mixed rows, columns and spellings, which include any white space inside a name. Which files are refused, and with what message, rests on fixed cases.
 - The rest of the printed report: the tables of conventions, all that's below the first line of a flag or a warning, the words for BREAKS, DISPUTED and a warning, and the counts. These are compared with a plain version of the report on those spreadsheets, which have up to 12 invoices. The layout rests on fixed cases.
-- The built program, on an invoice of 1,000 lines and on a file of 1,400 invoices.
+- The triage's `step` and `row`, and how each row is written as CSV. The whole output is compared with a plain version on those spreadsheets. Which tolerances are accepted rests on fixed cases.
+- The built program, on an invoice of 1,000 lines and on a file of 1,400 invoices. Its triage is run on the second.
