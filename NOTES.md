@@ -1,7 +1,7 @@
 # Notes
 
 ## Open questions about the spec
-There are none.
+- Should `0,125` be read as 125? Rule 14 could be taken to say so, since `0125` is accepted. But it's far likelier to be 0.125 with a decimal comma, so rule 7 wins, and a comma in a number below 1,000 is refused.
 
 ## Rules that must always hold
 1. A convention matches an invoice only if it reproduces every printed amount to the cent.
@@ -17,11 +17,14 @@ There are none.
 11. A doubled space, or the sign of a `discount_amount`, never changes a verdict.
 12. In the triage, an invoice is never `harmless` or `ok` if any printed amount is more than the tolerance from what any of its yardsticks gives.
 13. In the triage, every invoice has exactly one row, with the same flag or warning as in the report, whatever the tolerance.
+14. Putting thousands commas into a quantity, a unit price, an amount or the tolerance never changes the report, the triage or the exit code.
+15. Accepting thousands commas doesn't change the answer for any file that was accepted without them.
 
 ## Other rules
 - Supplier names and invoice numbers are compared without case or surrounding spaces, and are shown as first typed, with � for a tab or another control character. Inside one, any run of white space counts as one space, so "AcmeTools" is still another name. An invoice's rows needn't be together.
 - A file is refused for an unknown heading, a cell that its row has no use for, a repeated subtotal, discount, rate or total row (so also an invoice that's entered twice), or having no invoices.
 - Printed amounts and fixed discounts are whole cents. They and the computed amounts have up to 15 digits before the point. Percentages have up to 6 decimal places, and quantities and prices any number.
+- A number with commas needs one between every three digits, counting back from the point, and none anywhere else. So `1,50`, `1.234,50`, `1234,567` and `1,23,456` are refused. `1,250` is always 1250, and never 1.25. Commas don't count as digits, and a percentage can't have them.
 - A credit is rounded as the same charge would be: `down` is toward zero, and `up` and `half-up` are away from it.
 - A gross that isn't whole cents is split exactly. Its tax or its net is then rounded, and the other is what that leaves of the rounded gross. With tax by unit, a line's tax is that of one unit times the quantity, even if the net is taken out first.
 - With `tax-down`, the tax is rounded toward zero under both kinds of gross prices, so they give the same amounts.
@@ -35,6 +38,6 @@ There are none.
 - How far a convention gets is the number of printed amounts that it reproduces before it diverges.
 - A supplier with no invoice that's explained has no likely convention.
 - A warning lists just the amounts that are more than 1.00 out, in the order of the working for the prices that it uses. The closing line counts the invoices that are warned of, if there are any.
-- The triage's tolerance is written as a printed amount is, so `0.050` is 0.05, and `.05`, `+0.05` and `1e2` are refused. So is a second `--tolerance`, since one of the two would be skipped.
+- The triage's tolerance is written as a printed amount is, so `0.050` is 0.05 and `1,000` is 1000, and `.05`, `+0.05` and `1e2` are refused. So is a second `--tolerance`, since one of the two would be skipped.
 - The tolerance applies to each printed amount by itself. If a total row prints no gross, the overcharge of a `harmless` invoice can be up to twice the tolerance.
 - In the triage's CSV, a cell is in double quotes only if it has a comma or a double quote, and every line ends with a line feed. Names are as the report shows them, even one that starts with `=`. Numbers have no plus or thousands separator.
