@@ -125,9 +125,9 @@ spec fn is_amount_in(amount: Printed, row: Row) -> Bool {
 spec fn is_line_in(line: Line, row: Row) -> Bool {
   opaque
   row.cells.get(:quantity) is some(quantity)
-    and line.quantity == quantity
+    and line.quantity == quantity.replace(",", "")
     and row.cells.get(:unit_price) is some(price)
-    and line.unit_price == price
+    and line.unit_price == price.replace(",", "")
     and row.tax_rate() returns some(rate)
     and line.tax_rate == rate
     and row.discount_percent() returns percent

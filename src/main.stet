@@ -27,7 +27,7 @@ type Failure { message: Text }
 
 fn read_tolerance(typed: Str?) -> Tolerance {
   claim if succeeds {
-    if typed is some(text) { Cents.read(text) == result } else { result == 0.05 }
+    if typed is some(text) { Cents.read(text.replace(",", "")) == result } else { result == 0.05 }
   }
 
   text = typed else return 0.05

@@ -72,20 +72,40 @@ fn Row.parsed<T: Owned>(self, column: Column, wanted: Str, parse: fn(Str) -> T?)
   value
 }
 
+// Any other comma may be a decimal one or a slip, so dropping it would be a guess.
+fn has_thousands_commas(text: Str) -> Bool {
+  (whole, fraction) = text.trim_prefix("-").cut('.')
+  if whole.starts_with(",") or (fraction else "").has(',') { return false }
+  for index, byte in whole.bytes {
+    // Counting back from the point, every fourth character is a comma.
+    if (byte == ',') != ((whole.size - index) % 4 == 0) { return false }
+  }
+
+  // 0,125 has no thousands.
+  whole.size > 4 and whole.bytes[..whole.size - 4].any(byte => byte is '1'..='9')
+}
+
+fn parse_number(text: Str) -> Number? {
+  if text.has(',') and not has_thousands_commas(text) { return none }
+  Number.of(text.replace(",", ""))
+}
+
 pub fn Row.number_in(self, column: Column) -> Number? {
-  claim if succeeds { result == @cells.get(column) }
+  claim if succeeds {
+    result == @cells.get(column).map(cell => cell.replace(",", ""))
+  }
 
-  @parsed(column, "a number such as 3 or -0.125", cell => Number.of(Text(cell)))
+  @parsed(column, "a number such as 3 or -0.125", parse_number)
 }
 
-pub fn parse_money(text: Str) -> Money? {
-  Money.of(try invoice.Cents.read(try Number.of(Text(text))))
-}
+pub fn parse_money(text: Str) -> Money? { Money.of(try invoice.Cents.read(try parse_number(text))) }
 
 pub fn Row.money_in(self, column: Column) -> Money? {
   // A cell that isn't blank is read exactly, or refused.
   claim if succeeds { (result is none) == not @cells.has(column) }
-  claim if succeeds and result is some(amount) { invoice.Cents.read(@cells[column]) == amount }
+  claim if succeeds and result is some(amount) {
+    invoice.Cents.read(@cells[column].replace(",", "")) == amount
+  }
 
   wanted = "whole cents, such as 1234.50, with up to 15 digits before the point"
   @parsed(column, wanted, parse_money)

@@ -21,6 +21,44 @@ test "an amount is whole cents, and is never rounded or guessed at" {
   expect row_with(:net, bad).money_in(:net) fails Mistake { row: 2, .. }
 }
 
+test "a number is read as if its thousands commas weren't there" {
+  (typed, plain) = each(
+    ("1,000", "1000"),
+    ("10,000", "10000"),
+    ("-1,234.50", "-1234.50"),
+    ("-123,456", "-123456"),
+    ("1,234,567.125", "1234567.125"),
+    ("1,000.0000001", "1000.0000001"),
+    ("0,001,234", "0001234"),
+  )
+  expect row_with(:quantity, typed).number_in(:quantity) == plain
+}
+
+const misplaced_commas: List<Text> = [
+  "1,5", "1,50", "1,2345", "12,34.50", "1.234,50", "1.234,500", "1,234.500,000", "1234,567",
+  "1,234567", "1,23,456", "1,,234", ",123", "-,123", ",123,456", "123,", "1,234,", "1,234,.50", ",",
+  "1, 234", "1,-23", ",-123", "--1,234", "+1,234", "1,234.", "1,234e3", "1,2é", "0,125", "-0,125",
+  "00,125", "0,000", "0,000,125", "0,125.50",
+]
+
+test "a comma that isn't between thousands is refused" {
+  cell = each(misplaced_commas)
+  expect row_with(:quantity, cell).number_in(:quantity) fails Mistake { row: 2, .. }
+  expect row_with(:net, cell).money_in(:net) fails Mistake { row: 2, .. }
+}
+
+test "an amount with commas is still whole cents, with up to 15 digits before the point" {
+  expect parse_money("-999,999,999,999,999.99") == -999_999_999_999_999.99
+  expect parse_money("1,481.400") == 1481.40
+  expect parse_money(each("1,481.405", "1,000,000,000,000,000", "-1,000,000,000,000,000")) is none
+}
+
+test "a percentage can't have commas" {
+  cell = each("1,000", "7,700%", "0,010")
+  expect row_with(:tax_rate, cell).tax_rate() fails Mistake { .. }
+  expect row_with(:discount_percent, cell).discount_percent() fails Mistake { .. }
+}
+
 test "a percentage may have its sign" {
   expect row_with(:tax_rate, each("9.975", "9.975%", "9.9750 %")).tax_rate() == 9.975
   expect row_with(:tax_rate, each("-1", "%", "exempt")).tax_rate() fails Mistake { .. }
