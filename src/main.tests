@@ -831,10 +831,11 @@ test "the triage and its exit code agree with a plain version" (seed: u32) with 
   drawn = spreadsheets.draw(seed)
 
   // A drawn mistake is of 0.01 or 9.00, so some gaps are exactly the tolerance.
-  tolerance = [0, 1, 5, 899, 900][seed % 5]
+  tolerance = [0, 1, 5, 899, 900, 100_000][seed % 6]
+  typed = Cents.units(tolerance).text().with_commas()
   (exit_code, rows) = plain_report.expected_triage(drawn.suppliers, tolerance)
   with_tool(() => {
-    ran = run_command("--triage --tolerance {Cents.units(tolerance)}", input: drawn.text)
+    ran = run_command("--triage --tolerance {typed}", input: drawn.text)
     expect ran == CommandResult { exit_code: u8(exit_code), stdout: triage_output(rows.join("\n")) }
   })
 }

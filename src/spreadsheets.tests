@@ -61,14 +61,15 @@ fn draw_name(edit rng: Rng, spellings: [Text]) -> Text {
 }
 
 fn draw_line(edit rng: Rng) -> Line {
+  scale = if rng.chance(0.15) { 100_000 } else { 1 }  // Some lines are large enough for commas.
   discount_percent = pick(edit rng, discounts)
   has_fixed_discount = discount_percent == 0 and rng.chance(0.3)
   Line {
     quantity: Text(pick(edit rng, ["1", "3", "7", "-2", "0.125", "12", "1000"])),
-    unit_price: "{rng.below(30)}.{rng.below(1000).zero_pad(3)}",
+    unit_price: "{rng.below(30 * scale)}.{rng.below(1000).zero_pad(3)}",
     tax_rate: pick(edit rng, rates),
     discount_percent,
-    fixed_discount: Money.units(if has_fixed_discount { rng.between(1, 200) } else { 0 }),
+    fixed_discount: Money.units(if has_fixed_discount { rng.between(1, 200 * scale) } else { 0 }),
   }
 }
 
@@ -181,6 +182,10 @@ fn cells_of(edit rng: Rng, entry: Entry) -> Map<Text, Text> {
 
   if edit cells.get("discount_amount") is some(discount) {
     discount = "{pick(edit rng, ["", "-"])}{discount}"
+  }
+
+  for column in ["quantity", "unit_price", "discount_amount", "net", "tax", "gross"] {
+    if edit cells.get(column) is some(number) and rng.chance(0.5) { number = number.with_commas() }
   }
 
   cells
