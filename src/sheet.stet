@@ -85,7 +85,22 @@ fn has_thousands_commas(text: Str) -> Bool {
   whole.size > 4 and whole.bytes[..whole.size - 4].any(byte => byte is '1'..='9')
 }
 
+// No comma comes first or after the point, and each is before a group of exactly three.
+spec fn has_no_stray_comma(text: [u8]) -> Bool {
+  every comma in 0..text.size {
+    if text[comma] == ',' {
+      0 < comma <= text.size - 4
+        and (every index in 0..comma + 4 { text[index] != '.' })
+        and (every index in comma + 1..comma + 4 { text[index] != ',' })
+        and (comma + 4 == text.size or text[comma + 4] is ',' | '.')
+    }
+  }
+}
+
 fn parse_number(text: Str) -> Number? {
+  claim if result is some(number) { number == text.replace(",", "") and has_no_stray_comma(text) }
+  claim if not text.has(',') { result == Number.of(Text(text)) }
+
   if text.has(',') and not has_thousands_commas(text) { return none }
   Number.of(text.replace(",", ""))
 }
@@ -94,6 +109,8 @@ pub fn Row.number_in(self, column: Column) -> Number? {
   claim if succeeds {
     result == @cells.get(column).map(cell => cell.replace(",", ""))
   }
+
+  claim if succeeds and @cells.get(column) is some(cell) { has_no_stray_comma(cell) }
 
   @parsed(column, "a number such as 3 or -0.125", parse_number)
 }
@@ -106,6 +123,8 @@ pub fn Row.money_in(self, column: Column) -> Money? {
   claim if succeeds and result is some(amount) {
     invoice.Cents.read(@cells[column].replace(",", "")) == amount
   }
+
+  claim if succeeds and @cells.get(column) is some(cell) { has_no_stray_comma(cell) }
 
   wanted = "whole cents, such as 1234.50, with up to 15 digits before the point"
   @parsed(column, wanted, parse_money)
