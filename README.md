@@ -21,6 +21,8 @@ Use one UTF-8 CSV file like [the example](examples/invoices.csv), with commas be
 
 An invoice needs a line and a total. Leave blank whatever it doesn't print. If its prices include tax, its line amounts go under `gross`. The sign of a `discount_amount` doesn't count, and every other sign does. Enter a fixed discount off the whole invoice as a line with a negative price. Columns named `date`, `description` and `note` are ignored, and unused ones can be left out.
 
+**Thousands commas** are accepted in `quantity`, `unit_price`, `discount_amount`, `net`, `tax` and `gross`, but not in percentages. They're optional, and the cell goes in double quotes, as in `"1,234.50"`. A comma that isn't between thousands, as in `1,50` or `0,125`, gets the file refused. Decimal commas aren't understood, so `1,250` is always 1250. The report and the triage write their amounts without commas.
+
 ## The conventions
 A convention is one choice from each of these:
 
@@ -69,7 +71,7 @@ An invoice that isn't flagged gets a **warning** if an amount on its total row i
     ok,Acme Tools,A-105,,,,0.00,0.00,0.00,0.00,3
     ok,Corner Cafe,77,,,,0.00,0.00,0.00,0.00,1
 
-The tolerance is the largest difference that you'll write off. It's 0.05 unless you give it, in whole cents, and may be 0. The exit code is 1 if any row is `query` or `check`, and otherwise 0. It's 2 as for the report, and also for a tolerance that's negative, malformed or given without `--triage`.
+The tolerance is the largest difference that you'll write off. It's 0.05 unless you give it, in whole cents. It may be 0, and may have thousands commas, as in `1,000`. The exit code is 1 if any row is `query` or `check`, and otherwise 0. It's 2 as for the report, and also for a tolerance that's negative, malformed or given without `--triage`.
 
 An invoice's **yardsticks** are its supplier's likely conventions or, if there are none, the one that the report compares it with. If the first of them, in the order of step 5, gives more than 1.00 above or below the unrounded amount for anything that's printed on the total row, the unrounded convention with the same prices is a yardstick too. Under one yardstick:
 
@@ -92,7 +94,8 @@ Rows go `query`, `check`, `harmless`, `ok`. Within an action the largest `gap_ma
 **Reading,** from the point where the file has been split into rows and cells:
 
 - Every row goes to the one supplier and the one invoice that it names. Which spellings count as the same name is only tested.
-- An invoice has just the lines, the discount and the printed amounts that its rows give, each amount once, with its own row and step. A number in a cell is read exactly, or the file is refused. Only the sign of a `discount_amount` is dropped, so it can't change a verdict.
+- An invoice has just the lines, the discount and the printed amounts that its rows give, each amount once, with its own row and step. A number in a cell is read exactly, or the file is refused. Only thousands commas and the sign of a `discount_amount` are dropped, so they can't change a verdict.
+- A number is refused if a comma is after its point, or isn't followed by a group of exactly three. That well-placed commas are accepted, and that `1234,567` and `0,125` aren't, is only tested.
 
 **Judging,** given the amounts that Python computes:
 
@@ -115,13 +118,13 @@ Rows go `query`, `check`, `harmless`, `ok`. Within an action the largest `gap_ma
 - An invoice is never `harmless` or `ok` if any printed amount is more than the tolerance from what any of its yardsticks gives.
 - An invoice is only `ok` if its supplier has likely conventions and they all reproduce it. It's never `query` if one of them does.
 - The yardsticks, the action, the gaps, the overcharges, the evidence and the order of the rows are as described above.
-- The tolerance that's used is the one that you gave, or else 0.05. If all the rows are written, nothing is printed but them and the heading, and the exit code is 1 exactly when one is `query` or `check`.
+- The tolerance that's used is the one that you gave, without its commas, or else 0.05. If all the rows are written, nothing is printed but them and the heading, and the exit code is 1 exactly when one is `query` or `check`.
 
 The proofs don't cover a run that crashes, and don't say that a good file is accepted. It's checked on every call that Python's answer has the right number of amounts, each in whole cents.
 
 ## What's only tested
 - Python's arithmetic, against cases worked by hand and against a version in exact fractions. That's on generated invoices under every convention, with percentages of up to 6 decimal places and quantities and prices of up to 12. That version uses the same formulas, so splitting a gross price is also checked against the same sale priced before tax. Other generated tests check that a credit note undoes its invoice, that a fixed discount goes the right way, and that under amounts by `discount` the rates' shares add up to the invoice's discount. Dropping the sign of an expected discount is part of this arithmetic.
-- Splitting the file into rows and cells, numbering the rows, and accepting good files, on generated spreadsheets with mixed rows, columns and spellings, which include any white space inside a name. Which files are refused, and with what message, rests on fixed cases.
+- Splitting the file into rows and cells, numbering the rows, and accepting good files, on generated spreadsheets with mixed rows, columns and spellings, which include any white space inside a name, and numbers with and without thousands commas. Every way of putting single commas into sample numbers of up to 10 digits before the point is tried too. Otherwise, which files are refused, and with what message, rests on fixed cases.
 - The rest of the printed report: the tables of conventions, all that's below the first line of a flag or a warning, the words for BREAKS, DISPUTED and a warning, and the counts. These are compared with a plain version of the report on those spreadsheets, which have up to 12 invoices. The layout rests on fixed cases.
 - The triage's `step` and `row`, and how each row is written as CSV. The whole output is compared with a plain version on those spreadsheets. Which tolerances are accepted rests on fixed cases.
 - The built program, on an invoice of 1,000 lines and on a file of 1,400 invoices. Its triage is run on the second.
