@@ -91,21 +91,22 @@ Rows go `query`, `check`, `harmless`, `ok`. Within an action the largest `gap_ma
 **Where `evidence` is low, the amounts are a guess, and a mistake that mimics a convention can be `ok`.**
 
 ## What's proved
-**Reading,** from the point where the file has been split into rows and cells:
+**Reading,** once the file has been split into rows and each cell has been matched to its heading:
 
 - Every row goes to the one supplier and the one invoice that it names. Which spellings count as the same name is only tested.
-- An invoice has just the lines, the discount and the printed amounts that its rows give, each amount once, with its own row and step. A number in a cell is read exactly, or the file is refused. Only thousands commas and the sign of a `discount_amount` are dropped, so they can't change a verdict.
-- A number is refused if a comma is after its point, or isn't followed by a group of exactly three. That well-placed commas are accepted, and that `1234,567` and `0,125` aren't, is only tested.
+- An invoice has just the lines, the discount and the printed amounts that its rows give, each amount once, with its own row and step.
+- A number in a cell is read exactly, or the file is refused. Only its commas and the sign of a `discount_amount` are dropped, so in a file that's accepted they can't change a verdict.
+- The file is refused if a number has a comma after its point, or one that isn't followed by a group of exactly three. Refusing other misplaced commas, as in `1234,567` and `0,125`, is only tested. So is accepting well-placed ones.
 
 **Judging,** given the amounts that Python computes:
 
 - Every convention is tried on every invoice, and one matches exactly when it reproduces every printed amount to the cent.
-- A supplier's likely conventions are exactly those that match the most of its invoices, and at least one.
+- A supplier's likely conventions are exactly those that match the most of its invoices. It has none if no convention matches any.
 - An invoice is judged unexplained exactly when no convention matches it. Any other passes if all of the likely conventions match it, is disputed if only some do, and breaks if none does.
-- The convention that a flagged invoice is compared with is the one that the five steps above choose. That the last step has each cell's choices in the table's order is only tested.
-- Its differences are exactly the amounts that differ, in the order of the working, so the first is where it diverges.
+- The convention that a flagged invoice is compared with is the one that the five steps above choose.
+- A flagged invoice's differences are exactly the amounts that differ from that convention's. They're in the order in which an invoice is worked out, so the first is where it diverges.
 - Its nearest conventions are exactly those that match it and are the fewest choices away from that one. If any convention matches, there's at least one.
-- An invoice gets a warning exactly when it isn't flagged and an amount on its total row is more than 1.00 from the unrounded one. The warning has just those amounts, in the order of the working.
+- An invoice gets a warning exactly when it isn't flagged and an amount on its total row is more than 1.00 from the unrounded one. The warning has just those amounts, in the order in which they're worked out.
 
 **Reporting,** however many invoices there are:
 
@@ -118,13 +119,14 @@ Rows go `query`, `check`, `harmless`, `ok`. Within an action the largest `gap_ma
 - An invoice is never `harmless` or `ok` if any printed amount is more than the tolerance from what any of its yardsticks gives.
 - An invoice is only `ok` if its supplier has likely conventions and they all reproduce it. It's never `query` if one of them does.
 - The yardsticks, the action, the gaps, the overcharges, the evidence and the order of the rows are as described above.
-- The tolerance that's used is the one that you gave, without its commas, or else 0.05. If all the rows are written, nothing is printed but them and the heading, and the exit code is 1 exactly when one is `query` or `check`.
+- The tolerance that's used is the one that you gave, without its commas, or else 0.05.
+- If all the rows are written, nothing is printed but them and the heading, and the exit code is 1 exactly when one is `query` or `check`.
 
-The proofs don't cover a run that crashes, and don't say that a good file is accepted. It's checked on every call that Python's answer has the right number of amounts, each in whole cents.
+The proofs don't cover a run that crashes, and don't say that a good file is accepted. Taking the file's name and the options from the command line is only tested. Ties between conventions are proved to be settled in one fixed order, but it's only tested that this is the order of the table above. It's checked on every call that Python's answer has the right number of amounts, each in whole cents.
 
 ## What's only tested
 - Python's arithmetic, against cases worked by hand and against a version in exact fractions. That's on generated invoices under every convention, with percentages of up to 6 decimal places and quantities and prices of up to 12. That version uses the same formulas, so splitting a gross price is also checked against the same sale priced before tax. Other generated tests check that a credit note undoes its invoice, that a fixed discount goes the right way, and that under amounts by `discount` the rates' shares add up to the invoice's discount. Dropping the sign of an expected discount is part of this arithmetic.
-- Splitting the file into rows and cells, numbering the rows, and accepting good files, on generated spreadsheets with mixed rows, columns and spellings, which include any white space inside a name, and numbers with and without thousands commas. Every way of putting single commas into sample numbers of up to 10 digits before the point is tried too. Otherwise, which files are refused, and with what message, rests on fixed cases.
+- Splitting the file into rows and cells, matching cells to headings, numbering the rows, and accepting good files, on generated spreadsheets with mixed rows, columns and spellings, which include any white space inside a name, and numbers with and without thousands commas. Every way of putting single commas into sample numbers of up to 10 digits before the point is tried too. Otherwise, which files are refused, and with what message, rests on fixed cases.
 - The rest of the printed report: the tables of conventions, all that's below the first line of a flag or a warning, the words for BREAKS, DISPUTED and a warning, and the counts. These are compared with a plain version of the report on those spreadsheets, which have up to 12 invoices. The layout rests on fixed cases.
 - The triage's `step` and `row`, and how each row is written as CSV. The whole output is compared with a plain version on those spreadsheets. Which tolerances are accepted rests on fixed cases.
 - The built program, on an invoice of 1,000 lines and on a file of 1,400 invoices. Its triage is run on the second.
