@@ -963,3 +963,70 @@ test "an amount with commas that isn't whole cents is refused, as it was typed" 
     expect run_command("", input: with_headings(rows)) == refusal(message)
   })
 }
+
+test "a fixed discount below a subtotal isn't counted in it" with scenarios {
+  rows = """
+    Acme,1,line,1,100,,,20,100,,
+    Acme,1,subtotal,,,,,,100,,
+    Acme,1,line,1,-10,,,20,-10,,
+    Acme,1,total,,,,,,90,18,108
+    Acme,2,line,1,100,,,20,100,,
+    Acme,2,subtotal,,,,,,100,,
+    Acme,2,line,1,-10,,,20,-10,,
+    Acme,2,total,,,,,,90,20,110
+    """
+  expected = """
+    Acme
+      100 conventions are equally likely, and each matches 1 of 2 invoices:
+        prices  amounts by  tax by  rounding
+        net     any         any     any
+
+      Invoice 2 is UNEXPLAINED: no convention reproduces it.
+        Compared with: net prices, amounts by unit, tax by unit, half-up
+        Diverges at: total tax
+          step         row  printed  expected  difference
+          total tax      9    20.00     18.00       +2.00
+          total gross    9   110.00    108.00       +2.00
+
+    2 invoices checked, 1 flagged (1 unexplained).
+    """
+  expect_report(rows, expected)
+}
+
+test "a subtotal or a discount covers the lines above it, or all if none is" with scenarios {
+  rows = """
+    Acme,1,line,1,100,,,20,,,
+    Acme,1,subtotal,,,,,,100,,
+    Acme,1,line,1,8,,,20,,,
+    Acme,1,total,,,,,,108,21.6,129.6
+    Acme,2,line,1,100,,,20,,,
+    Acme,2,subtotal,,,,,,100,,
+    Acme,2,discount,,,10,10,,,,
+    Acme,2,line,1,8,,,20,,,
+    Acme,2,rate,,,,,20,98,,
+    Acme,2,total,,,,,,98,19.6,117.6
+    Acme,3,subtotal,,,,,,108,,
+    Acme,3,discount,,,10,10.8,,,,
+    Acme,3,line,1,100,,,20,,,
+    Acme,3,line,1,8,,,20,,,
+    Acme,3,total,,,,,,97.2,19.44,116.64
+    Acme,4,line,1,100,,,20,,,
+    Acme,4,discount,,,10,10,,,,
+    Acme,4,line,1,8,,,20,,,
+    Acme,4,subtotal,,,,,,108,,
+    Acme,4,total,,,,,,98,19.6,117.6
+    Acme,5,line,1,100,,,20,,,
+    Acme,5,line,1,8,,,20,,,
+    Acme,5,subtotal,,,,,,108,,
+    Acme,5,discount,,,10,10,,,,
+    Acme,5,total,,,,,,98,19.6,117.6
+    """
+  expected = """
+    query,Acme,5,UNEXPLAINED,invoice discount,25,0.96,0.96,0.96,0.96,4
+    ok,Acme,1,,,,0.00,0.00,0.00,0.00,4
+    ok,Acme,2,,,,0.00,0.00,0.00,0.00,4
+    ok,Acme,3,,,,0.00,0.00,0.00,0.00,4
+    ok,Acme,4,,,,0.00,0.00,0.00,0.00,4
+    """
+  expect_triage("", rows, expected)
+}
