@@ -1,0 +1,80 @@
+// Which lines a subtotal or a discount covers. These tests start from the spreadsheet's text, and
+// compare one invoice with another, so they don't repeat Python's formulas.
+import ./books
+import ./invoice { Money }
+import ./trial { Trial }
+
+type Quantity = Int where -20 <= it <= 20
+type Mills = Int where 1 <= it <= 20_000
+type WholePercent = Int where 0 <= it <= 100
+type ThreePlaces = Decimal(3)
+
+table Rate | percent: Int {
+  exempt   | 0
+  reduced  | 5
+  standard | 20
+}
+
+data Item { quantity: Quantity, price: Mills, rate: Rate }
+type Items = List<Item> where 1 <= it.size <= 3
+
+const headings = "supplier,invoice,kind,quantity,unit_price,discount_percent,discount_amount,"
+  + "tax_rate,net,tax,gross\n"
+
+// The amounts in these rows only say which ones to work out.
+const subtotal = "A,1,subtotal,,,,,,0,0,0\n"
+const total = "A,1,total,,,,,,0,0,0\n"
+const summary = Rate.all.map(rate => "A,1,rate,,,,,{rate.percent},0,0,0\n").join("") + total
+
+fn discount(percent: WholePercent) -> Text { "A,1,discount,,,{percent},0,,,,\n" }
+
+fn lines(items: [Item]) -> Text {
+  items
+    .map(item => {
+      "A,1,line,{item.quantity},{ThreePlaces.units(item.price)},,,{item.rate.percent},,,\n"
+    })
+    .join("")
+}
+
+fn tried(rows: Str) -> Trial { Trial.run(books.read("{headings}{rows}")[0].invoices[0]) }
+
+// Returns what each convention expects in the rows above the total.
+fn above_total(rows: Str) -> List<List<Money>> {
+  tried("{rows}{total}").expected.values().map(amounts => copy amounts[..amounts.size - 3])
+}
+
+test "lines below a subtotal or a discount never change it" (
+  above: Items,
+  below: Items,
+  percent: WholePercent,
+) {
+  set_time_limit(120s)
+  top = lines(above) + subtotal + discount(percent)
+  expect above_total(top + lines(below)) == above_total(top)
+}
+
+test "a subtotal or a discount with no line above it covers them all" (
+  items: Items,
+  percent: WholePercent,
+) {
+  set_time_limit(120s)
+  both = subtotal + discount(percent)
+  expect above_total(both + lines(items)) == above_total(lines(items) + both)
+}
+
+test "lines below a discount are charged in full, wherever the rates and the total are" (
+  above: Items,
+  below: Items,
+  percent: WholePercent,
+) {
+  set_time_limit(120s)
+  top = lines(above) + summary + discount(percent)
+  (goods, extras, whole) = (tried(top), tried(lines(below) + summary), tried(top + lines(below)))
+  for how, added in extras.expected {
+    // Only amounts that are rounded before they're summed have to add up.
+    if how.amounts_by is :total or how.tax_by is :rate | :invoice | :display { continue }
+    for index, amount in added {
+      expect whole.expected[how][index] == goods.expected[how][index] + amount
+    }
+  }
+}
