@@ -19,6 +19,7 @@
 13. In the triage, every invoice has exactly one row, with the same flag or warning as in the report, whatever the tolerance.
 14. Putting thousands commas into a quantity, a unit price, an amount or the tolerance never changes the report, the triage or the exit code.
 15. Accepting thousands commas doesn't change the answer for any file that was accepted without them.
+16. A line below a subtotal or discount that has a line above it never changes that row's expected amounts.
 
 ## Other rules
 - Supplier names and invoice numbers are compared without case or surrounding spaces, and are shown as first typed, with � for a tab or another control character. Inside one, any run of white space counts as one space, so "AcmeTools" is still another name. An invoice's rows needn't be together.
@@ -29,12 +30,12 @@
 - A gross that isn't whole cents is split exactly. Its tax or its net is then rounded, and the other is what that leaves of the rounded gross. With tax by unit, a line's tax is that of one unit times the quantity, even if the net is taken out first.
 - With `tax-down`, the tax is rounded toward zero under both kinds of gross prices, so they give the same amounts.
 - A discount off the whole invoice is worked out for each tax rate, and is then rounded and taxed as a negative line. If a supplier spreads it over the lines, enter it on each line.
-- Under amounts by `discount`, and only there, all the cents that the rates' shares leave over, either way, go to one rate. It's the one whose lines have the largest sum, ignoring its sign, and in a tie the highest such rate.
+- Under amounts by `discount`, and only there, all the cents that the rates' shares leave over, either way, go to one rate. It's the one whose covered lines have the largest sum, ignoring its sign, and in a tie the highest such rate.
 - A fixed discount is added to a line whose quantity times unit price is below zero, and is taken off any other. That's done after the line is rounded. With tax by unit, it's taxed as a unit of its own.
 - A printed discount and its expected amount are compared, and shown, without their signs. The difference is the one less the other.
 - With tax by rate, each rate's amount is rounded before it's taxed. With tax by rate or by invoice, a line's printed tax is that of the line alone, so the lines needn't add up to the total.
 - A summary row for a rate that no line has is expected to be zero.
-- The working goes through the lines, the subtotal, the discount, the rates and the total. Within a row it's the discount, the figure that the prices give, the figure that's rounded, and then the remaining one.
+- The working goes through the lines, the subtotal, the discount, the rates and the total, wherever their rows are. Within a row it's the discount, the figure that the prices give, the figure that's rounded, and then the remaining one.
 - How far a convention gets is the number of printed amounts that it reproduces before it diverges.
 - A supplier with no invoice that's explained has no likely convention.
 - A warning lists just the amounts that are more than 1.00 out, in the order of the working for the prices that it uses. The closing line counts the invoices that are warned of, if there are any.

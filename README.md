@@ -14,12 +14,14 @@ Use one UTF-8 CSV file like [the example](examples/invoices.csv), with commas be
 | kind | What it's worked out from | Printed amounts to check |
 |-|-|-|
 | `line` | `quantity`, `unit_price`, `tax_rate` (20 or 20%), and any `discount_percent` or fixed `discount_amount` | `net`, `tax`, `gross`, and a `discount_amount` beside a percentage |
-| `subtotal` | the lines, before the invoice's discount | `net`, `tax`, `gross` |
-| `discount` | `discount_percent`, off the whole invoice | `discount_amount` |
+| `subtotal` | the lines above it, without the `discount` row | `net`, `tax`, `gross` |
+| `discount` | `discount_percent`, off the lines above it | `discount_amount` |
 | `rate` | `tax_rate`, for a row of the tax summary | `net`, `tax`, `gross` |
 | `total` | everything | `net`, `tax`, `gross` |
 
 An invoice needs a line and a total. Leave blank whatever it doesn't print. If its prices include tax, its line amounts go under `gross`. The sign of a `discount_amount` doesn't count, and every other sign does. Enter a fixed discount off the whole invoice as a line with a negative price. Columns named `date`, `description` and `note` are ignored, and unused ones can be left out.
+
+**Keep an invoice's rows in the order in which it prints them.** A `subtotal` or a `discount` row covers just that invoice's lines that are above it in the file, or all of them if none is. So delivery or a fixed discount that's entered below one isn't counted in it, and sorting the spreadsheet can change a verdict. A subtotal leaves out the `discount` row even if it's below it, and an invoice can have only one of each. `rate` and `total` rows count lines wherever they are.
 
 **Thousands commas** are accepted in `quantity`, `unit_price`, `discount_amount`, `net`, `tax` and `gross`, but not in percentages. They're optional, and the cell goes in double quotes, as in `"1,234.50"`. A comma that isn't between thousands, as in `1,50` or `0,125`, gets the file refused. Decimal commas aren't understood, so `1,250` is always 1250. The report and the triage write their amounts without commas.
 
@@ -33,7 +35,7 @@ A convention is one choice from each of these:
 | tax by | Tax is rounded for each `unit`, `line` or `rate`, once for the `invoice`, or only for `display`, as in a spreadsheet, whose net and tax needn't add up to its gross. |
 | rounding | `half-up`, `half-even`, `down`, `up`, or `tax-down`, where all but tax is half up. |
 
-A discount off the whole invoice is worked out for each tax rate. Under amounts by `discount`, it's the percentage of all the lines together, rounded once, and the cents that the rates' shares leave over go to the rate whose lines have the largest sum. A supplier who puts the odd cent elsewhere can still be flagged.
+A `discount` row is worked out for each tax rate, from just the lines that it covers. Under amounts by `discount`, it's the percentage of those lines together, rounded once, and the cents that the rates' shares leave over go to the rate where they have the largest sum. A supplier who puts the odd cent elsewhere can still be flagged.
 
 Cash rounding (to 0.05), tax on tax and currencies without cents aren't tried, so expect such invoices to come out as unexplained.
 
@@ -95,6 +97,7 @@ Rows go `query`, `check`, `harmless`, `ok`. Within an action the largest `gap_ma
 
 - Every row goes to the one supplier and the one invoice that it names. Which spellings count as the same name is only tested.
 - An invoice has just the lines, the discount and the printed amounts that its rows give, each amount once, with its own row and step.
+- The lines above its subtotal and above its discount are counted correctly. That those rows then cover just those lines is part of Python's arithmetic, which is only tested.
 - A number in a cell is read exactly, or the file is refused. Only its commas and the sign of a `discount_amount` are dropped, so in a file that's accepted they can't change a verdict.
 - The file is refused if a number has a comma after its point, or one that isn't followed by a group of exactly three. Refusing other misplaced commas, as in `1234,567` and `0,125`, is only tested. So is accepting well-placed ones.
 
@@ -125,7 +128,7 @@ Rows go `query`, `check`, `harmless`, `ok`. Within an action the largest `gap_ma
 The proofs don't cover a run that crashes, and don't say that a good file is accepted. Taking the file's name and the options from the command line is only tested. Ties between conventions are proved to be settled in one fixed order, but it's only tested that this is the order of the table above. It's checked on every call that Python's answer has the right number of amounts, each in whole cents.
 
 ## What's only tested
-- Python's arithmetic, against cases worked by hand and against a version in exact fractions. That's on generated invoices under every convention, with percentages of up to 6 decimal places and quantities and prices of up to 12. That version uses the same formulas, so splitting a gross price is also checked against the same sale priced before tax. Other generated tests check that a credit note undoes its invoice, that a fixed discount goes the right way, and that under amounts by `discount` the rates' shares add up to the invoice's discount. Dropping the sign of an expected discount is part of this arithmetic.
+- Python's arithmetic, against cases worked by hand and against a version in exact fractions. That's on generated invoices under every convention, with percentages of up to 6 decimal places and quantities and prices of up to 12. That version uses the same formulas, so splitting a gross price is also checked against the same sale priced before tax. Other generated tests check that a credit note undoes its invoice, that a fixed discount goes the right way, that lines below a subtotal or a discount never change it, and that under amounts by `discount` the rates' shares add up to the invoice's discount. Dropping the sign of an expected discount is part of this arithmetic.
 - Splitting the file into rows and cells, matching cells to headings, numbering the rows, and accepting good files, on generated spreadsheets with mixed rows, columns and spellings, which include any white space inside a name, and numbers with and without thousands commas. Every way of putting single commas into sample numbers of up to 10 digits before the point is tried too. Otherwise, which files are refused, and with what message, rests on fixed cases.
 - The rest of the printed report: the tables of conventions, all that's below the first line of a flag or a warning, the words for BREAKS, DISPUTED and a warning, and the counts. These are compared with a plain version of the report on those spreadsheets, which have up to 12 invoices. The layout rests on fixed cases.
 - The triage's `step` and `row`, and how each row is written as CSV. The whole output is compared with a plain version on those spreadsheets. Which tolerances are accepted rests on fixed cases.

@@ -62,6 +62,11 @@ def amounts_by_rate(charges):
     return amounts
 
 
+def covered(lines, lines_above):
+    """Returns the lines that a subtotal or a discount covers, given how many are above it."""
+    return lines[:lines_above] if lines_above else lines
+
+
 class Calculator:
     """Works out an invoice as one convention does."""
 
@@ -94,7 +99,7 @@ class Calculator:
         return Charge(line.tax_rate, quantity, unit_price, fixed_discount, amount, full - amount)
 
     def discount_charges(self, lines, percent):
-        """Returns each tax rate's share of a discount off the whole invoice."""
+        """Returns each tax rate's share of the invoice's discount, given the lines that it covers."""
         amounts = amounts_by_rate(lines)
         shares = {rate: amount * percent * CENT for rate, amount in amounts.items()}
         exact_discount = sum(shares.values(), ZERO)
@@ -167,14 +172,15 @@ class Calculator:
     def work_out(self, terms, parts):
         """Returns the figures for each of these parts."""
         lines = [self.line_charge(line) for line in terms.lines]
-        discounts = self.discount_charges(lines, terms.discount_percent) if terms.discount_percent else []
+        discounted = covered(lines, terms.lines_above_discount)
+        discounts = self.discount_charges(discounted, terms.discount_percent) if terms.discount_percent else []
 
         def charges_in(part):
             match part:
                 case Part.line(index):
                     return [lines[index]]
                 case Part.subtotal:
-                    return lines
+                    return covered(lines, terms.lines_above_subtotal)
                 case Part.discount:
                     return discounts
                 case Part.rate(rate):

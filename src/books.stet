@@ -161,6 +161,15 @@ spec fn are_terms_of(terms: Terms, rows: [Row]) -> Bool {
     }
 }
 
+// The terms say how many lines are above the subtotal row and the discount row.
+spec fn has_places_of(terms: Terms, rows: [Row]) -> Bool {
+  every index, row in rows {
+    above = line_rows(rows[..index]).size
+    (not is_kind(row, :subtotal) or terms.lines_above_subtotal == above)
+      and (not is_kind(row, :discount) or terms.lines_above_discount == above)
+  }
+}
+
 spec fn comes_from(amount: Printed, rows: [Row], index: Int) -> Bool {
   0 <= index < rows.size
     and is_amount_in(amount, rows[index])
@@ -191,6 +200,7 @@ fn read_invoice(rows: [Row]) -> Invoice {
   }
 
   claim if succeeds { are_terms_of(result.terms, rows) }
+  claim if succeeds { has_places_of(result.terms, rows) }
   claim if succeeds { are_amounts_of(result.printed, rows) }
 
   // No amount is there twice, which would get it blamed twice.
@@ -199,10 +209,15 @@ fn read_invoice(rows: [Row]) -> Invoice {
   var terms = Terms { lines: [] }, printed = List<Printed>(), parts = Set<Part>()
   for index, row in rows {
     invariant are_terms_of(terms, rows[..index])
+    invariant has_places_of(terms, rows[..index])
     invariant are_amounts_of(printed, rows[..index])
     invariant printed.size == rows[..index].sum(amount_count)
     invariant every done in rows[..index] {
       if is_kind(done, :discount) { parts.has(:discount) }
+    }
+
+    invariant every done in rows[..index] {
+      if is_kind(done, :subtotal) { parts.has(:subtotal) }
     }
 
     kind = kind_of(row)
@@ -260,10 +275,14 @@ fn add_terms(edit terms: Terms, row: Row, kind: Kind) -> Part {
         "discount_percent is missing. Enter a fixed discount as a line with a negative unit_price"
       )
 
+      terms.lines_above_discount = terms.lines.size
       :discount
     }
     :rate => :rate(row.tax_rate() else fail row.missing(:tax_rate))
-    :subtotal => :subtotal
+    :subtotal => {
+      terms.lines_above_subtotal = terms.lines.size
+      :subtotal
+    }
     :total => :total
   }
 }

@@ -24,6 +24,8 @@ test "every kind of row gives its terms and its printed amounts" {
       Line { quantity: "-1", unit_price: "2", tax_rate: 5, fixed_discount: 0.50 },
     ],
     discount_percent: 5,
+    lines_above_subtotal: 2,
+    lines_above_discount: 2,
   }
 
   expect found.printed.map(cell => (cell.row, cell.step.part, cell.step.figure, cell.amount)) == [

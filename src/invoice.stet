@@ -32,10 +32,16 @@ pub data Line {
   fixed_discount: Discount = 0,  // This comes off the whole line, or is added to a credit.
 }
 
-// All that an invoice's amounts are worked out from.
-pub data Terms { lines: List<Line>, discount_percent: DiscountPercent = 0 }
+// All that an invoice's amounts are worked out from. The subtotal and the discount each cover the
+// lines above them, or all of the lines if none is.
+pub data Terms {
+  lines: List<Line>,
+  discount_percent: DiscountPercent = 0,
+  lines_above_subtotal: Size = 0,
+  lines_above_discount: Size = 0,
+}
 
-// A part of an invoice. `line` holds an index into the lines, `subtotal` is the lines together
+// A part of an invoice. `line` holds an index into the lines, `subtotal` is its lines together
 // before the invoice's own discount, and `rate` is the summary for one tax rate.
 pub type Part = line(Size) | subtotal | discount | rate(Percent) | total
 pub type Figure = discount | net | tax | gross

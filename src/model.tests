@@ -208,14 +208,19 @@ fn figures(entries: [Entry], how: Convention) -> List<Int> {
   ]
 }
 
+fn above_or_all(lines: [Entry], above: Size) -> [Entry] {
+  if above == 0 { lines } else { lines[..above] }
+}
+
 // Returns the four figures of each part in turn, in cents.
 fn model(terms: Terms, parts: [Part], how: Convention) -> List<Int> {
   lines = terms.lines.map(line => line_entry(line, how))
-  discounts = discount_entries(lines, terms.discount_percent, how)
+  discounted = above_or_all(lines, terms.lines_above_discount)
+  discounts = discount_entries(discounted, terms.discount_percent, how)
   everything = lines + discounts
   parts.flat_map(part => match part {
     :line(index) => figures(lines[index..index + 1], how)
-    :subtotal => figures(lines, how)
+    :subtotal => figures(above_or_all(lines, terms.lines_above_subtotal), how)
     :discount => figures(discounts, how)
     :rate(rate) => figures(everything.filter(entry => entry.rate == rate), how)
     :total => figures(everything, how)
@@ -264,11 +269,18 @@ fn Item.line(self) -> Line {
 }
 
 // Round numbers often land on half a cent, where the ways of rounding differ.
-test "Python agrees with the model at every step" (items: Items, percent_off: WholePercent) {
+test "Python agrees with the model at every step" (
+  items: Items,
+  percent_off: WholePercent,
+  subtotal_place: u8,
+  discount_place: u8,
+) {
   set_time_limit(120s)
   terms = Terms {
     lines: items.map(item => item.line()),
     discount_percent: DiscountPercent(percent_off),
+    lines_above_subtotal: Int(subtotal_place) % (items.size + 1),
+    lines_above_discount: Int(discount_place) % (items.size + 1),
   }
 
   expect_agreement(terms, Rate.all.map(rate => rate.percent), convention.all())
@@ -306,9 +318,12 @@ test "Python agrees with the model on large amounts and at every decimal place" 
   var rng = random.new(seed)
   var rates = [150, 30].map(limit => Percent.units(draw_millionths(edit rng, limit)))
   rates.push(rates[1] + 0.000001)  // Rates that are nearly the same are still taxed apart.
+  lines = List.filled_by(rng.between(1, 4), _ => draw_line(edit rng, rates))
   terms = Terms {
-    lines: List.filled_by(rng.between(1, 4), _ => draw_line(edit rng, rates)),
+    lines,
     discount_percent: DiscountPercent.units(draw_millionths(edit rng, 100)),
+    lines_above_subtotal: rng.between(0, lines.size),
+    lines_above_discount: rng.between(0, lines.size),
   }
 
   expect_agreement(terms, rates, rng.sample(convention.all(), 30))

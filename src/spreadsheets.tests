@@ -85,9 +85,9 @@ fn draw_figures(edit rng: Rng, content: Content) -> List<Figure> {
   figures.filter(figure => chosen.has(figure))
 }
 
-fn part_of(content: Content, line_index: Size) -> Part {
-  match content {
-    :line(_) => :line(line_index)
+fn part_of(contents: [Content], index: Size) -> Part {
+  match contents[index] {
+    :line(_) => :line(contents[..index].count(above => above is :line(_)))
     :subtotal => :subtotal
     :discount(_) => :discount
     :rate(rate) => :rate(rate)
@@ -95,26 +95,38 @@ fn part_of(content: Content, line_index: Size) -> Part {
   }
 }
 
-// Its amounts follow this convention, apart from a rare mistake.
-fn draw_invoice(edit rng: Rng, supplier: Size, number: Size, how: Convention) -> List<Entry> {
-  var terms = Terms { lines: List.filled_by(rng.between(1, 3), _ => draw_line(edit rng)) }
-  var contents = terms.lines.map(line => Content.line(line))
-  if rng.chance(0.3) { contents.push(:subtotal) }
-  if rng.chance(0.3) {
-    terms.discount_percent = pick(edit rng, discounts)
-    contents.push(:discount(terms.discount_percent))
+// Takes an invoice's rows, from the top down.
+fn terms_of(contents: [Content]) -> Terms {
+  var terms = Terms { lines: [] }
+  for content in contents {
+    if content is :line(line) { terms.lines.push(line) }
+    if content is :subtotal { terms.lines_above_subtotal = terms.lines.size }
+    if content is :discount(percent) {
+      terms.discount_percent = percent
+      terms.lines_above_discount = terms.lines.size
+    }
   }
 
+  terms
+}
+
+// Its rows are in any order. Its amounts follow this convention, apart from a rare mistake.
+fn draw_invoice(edit rng: Rng, supplier: Size, number: Size, how: Convention) -> List<Entry> {
+  var contents = List.filled_by(rng.between(1, 3), _ => Content.line(draw_line(edit rng)))
+  if rng.chance(0.3) { contents.push(:subtotal) }
+  if rng.chance(0.3) { contents.push(:discount(pick(edit rng, discounts))) }
   for rate in rates {
     if rng.chance(0.2) { contents.push(:rate(rate)) }
   }
 
   contents.push(:total)
+  rng.shuffle(edit contents)
 
+  terms = terms_of(contents)
   var entries = List<Entry>()
   for index, content in contents {
-    steps =
-      draw_figures(edit rng, content).map(figure => Step { part: part_of(content, index), figure })
+    part = part_of(contents, index)
+    steps = draw_figures(edit rng, content).map(figure => Step { part, figure })
     var amounts = List<(Figure, Money)>()
     for place, right in Arithmetic.recompute(terms, steps, [how])[0] {
       mistake = if rng.chance(0.05) { pick(edit rng, [-1, 1, 900]) } else { 0 }
@@ -134,19 +146,21 @@ fn draw_indexes(edit rng: Rng, size: Size, most: Size) -> List<Size> {
   rng.sample(List.filled_by(size, index => Size(index)), rng.between(1, most))
 }
 
-// Returns the rows of all the suppliers, mixed together.
+// Returns the rows of all the suppliers, mixed together. Each invoice's rows keep their order.
 fn draw_entries(edit rng: Rng) -> List<Entry> {
-  var entries = List<Entry>()
+  var invoices = List<List<Entry>>()
   for supplier in draw_indexes(edit rng, supplier_names.size, 3) {
     usual = pick(edit rng, convention.all())
     for number in draw_indexes(edit rng, invoice_numbers.size, 4) {
       how = if rng.chance(0.3) { pick(edit rng, convention.all()) } else { usual }
-      entries.append(draw_invoice(edit rng, supplier, number, how))
+      invoices.push(draw_invoice(edit rng, supplier, number, how))
     }
   }
 
-  rng.shuffle(edit entries)
-  entries
+  var turns = List<Int>()
+  for index, entries in invoices { turns.grow_by(entries.size, index) }
+  rng.shuffle(edit turns)
+  turns.map(index => invoices[index].remove(0))
 }
 
 fn cells_of(edit rng: Rng, entry: Entry) -> Map<Text, Text> {
@@ -201,17 +215,16 @@ fn csv_cell(edit rng: Rng, text: Str) -> Text {
 data Typed { entry: Entry, row: Size, name: Text, number: Text }
 
 fn invoice_of(rows: [Typed]) -> Invoice {
-  var terms = Terms { lines: [] }, printed = List<Printed>()
-  for typed in rows {
-    part = part_of(typed.entry.content, terms.lines.size)
-    if typed.entry.content is :line(line) { terms.lines.push(line) }
-    if typed.entry.content is :discount(percent) { terms.discount_percent = percent }
+  contents = rows.map(typed => typed.entry.content)
+  var printed = List<Printed>()
+  for index, typed in rows {
+    part = part_of(contents, index)
     for (figure, amount) in typed.entry.amounts {
       printed.push(Printed { step: Step { part, figure }, amount, row: typed.row })
     }
   }
 
-  Invoice { number: rows[0].number, terms, printed }
+  Invoice { number: rows[0].number, terms: terms_of(contents), printed }
 }
 
 pub data Spreadsheet { text: Text, suppliers: List<Supplier> }
