@@ -1030,3 +1030,68 @@ test "a subtotal or a discount covers the lines above it, or all if none is" wit
     """
   expect_triage("", rows, expected)
 }
+
+test "capitals, accents, apostrophes and zero-width spaces don't hide a flag" with scenarios {
+  rows = """
+    Yılmaz,1,line,1,100,,,20,,,
+    Yılmaz,1,total,,,,,,,,100
+    Yılmaz,2,line,1,50,,,20,,,
+    Yılmaz,2,total,,,,,,,,50
+    YILMAZ,3,line,1,100,,,20,,,
+    YILMAZ,3,total,,,,,,,,120
+    Çelik,1,line,1,100,,,20,,,
+    Çelik,1,total,,,,,,,,100
+    Çelik,2,line,1,50,,,20,,,
+    Çelik,2,total,,,,,,,,50
+    ÇELİK,3,line,1,100,,,20,,,
+    ÇELİK,3,total,,,,,,,,120
+    Café,1,line,1,100,,,20,,,
+    Café,1,total,,,,,,,,100
+    Café,2,line,1,50,,,20,,,
+    Café,2,total,,,,,,,,50
+    CAFE,3,line,1,100,,,20,,,
+    CAFE,3,total,,,,,,,,120
+    Παπαδόπουλος,1,line,1,100,,,20,,,
+    Παπαδόπουλος,1,total,,,,,,,,100
+    Παπαδόπουλος,2,line,1,50,,,20,,,
+    Παπαδόπουλος,2,total,,,,,,,,50
+    ΠΑΠΑΔΟΠΟΥΛΟΣ,3,line,1,100,,,20,,,
+    ΠΑΠΑΔΟΠΟΥΛΟΣ,3,total,,,,,,,,120
+    O'Neil,1,line,1,100,,,20,,,
+    O'Neil,1,total,,,,,,,,100
+    O'Neil,2,line,1,50,,,20,,,
+    O'Neil,2,total,,,,,,,,50
+    O’Neil,3,line,1,100,,,20,,,
+    O’Neil,3,total,,,,,,,,120
+    Acme,1,line,1,100,,,20,,,
+    Acme,1,total,,,,,,,,100
+    Acme,2,line,1,50,,,20,,,
+    Acme,2,total,,,,,,,,50
+    Ac\u{200b}me,3,line,1,100,,,20,,,
+    Ac\u{200b}me,3,total,,,,,,,,120
+    ONeil,É-1,line,1,100,,,20,,,
+    ONeil,e-1,total,,,,,,,,120
+    """
+  expected = """
+    query,Yılmaz,3,BREAKS,total gross,7,20.00,20.00,20.00,20.00,2
+    query,Çelik,3,BREAKS,total gross,13,20.00,20.00,20.00,20.00,2
+    query,Café,3,BREAKS,total gross,19,20.00,20.00,20.00,20.00,2
+    query,Παπαδόπουλος,3,BREAKS,total gross,25,20.00,20.00,20.00,20.00,2
+    query,O'Neil,3,BREAKS,total gross,31,20.00,20.00,20.00,20.00,2
+    query,Acme,3,BREAKS,total gross,37,20.00,20.00,20.00,20.00,2
+    ok,Yılmaz,1,,,,0.00,0.00,0.00,0.00,2
+    ok,Yılmaz,2,,,,0.00,0.00,0.00,0.00,2
+    ok,Çelik,1,,,,0.00,0.00,0.00,0.00,2
+    ok,Çelik,2,,,,0.00,0.00,0.00,0.00,2
+    ok,Café,1,,,,0.00,0.00,0.00,0.00,2
+    ok,Café,2,,,,0.00,0.00,0.00,0.00,2
+    ok,Παπαδόπουλος,1,,,,0.00,0.00,0.00,0.00,2
+    ok,Παπαδόπουλος,2,,,,0.00,0.00,0.00,0.00,2
+    ok,O'Neil,1,,,,0.00,0.00,0.00,0.00,2
+    ok,O'Neil,2,,,,0.00,0.00,0.00,0.00,2
+    ok,Acme,1,,,,0.00,0.00,0.00,0.00,2
+    ok,Acme,2,,,,0.00,0.00,0.00,0.00,2
+    ok,ONeil,É-1,,,,0.00,0.00,0.00,0.00,1
+    """
+  expect_triage("", rows, expected)
+}
