@@ -13,19 +13,22 @@ type Content = line(Line) | subtotal | discount(DiscountPercent) | rate(Percent)
 data Entry { supplier: Size, number: Size, content: Content, amounts: List<(Figure, Money)> }
 
 // Each supplier and each number has several spellings. "1" and "01" are different invoices, and a
-// name without its space is another name.
+// name without its space or its apostrophe is another name.
 const supplier_names: List<List<Text>> = [
-  ["Acme", "ACME", "acme"],
-  ["Café, \"Le\" Coin", "CAFÉ, \"LE\" COIN", "Cafe\u{301}, \"Le\" Coin"],
-  ["Acme Tools", "acme tools"],
+  ["Acme", "ACME", "acme", "Ac\u{200b}me"],
+  ["Café, \"Le\" Coin", "CAFÉ, \"LE\" COIN", "Cafe\u{301}, \"Le\" Coin", "CAFE, \"LE\" COIN"],
+  ["Acme Tools", "acme tools", "Acme \u{200b} Tools \u{200b}"],
   ["AcmeTools"],
+  ["Işık Çelik", "IŞIK ÇELİK", "Isik Celik"],
+  ["O'Neil", "O’Neil", "O‘NEIL"],
+  ["ONeil"],
 ]
 
 const invoice_numbers: List<List<Text>> = [
   ["1"],
   ["01"],
-  ["A-1", "a-1"],
-  ["A1", "a1"],
+  ["A-1", "a-1", "Á-1"],
+  ["A1", "a1", "A\u{200b}1"],
   ["A 1", "a 1"],
 ]
 
