@@ -2,6 +2,7 @@
 
 ## Open questions about the spec
 - Should `0,125` be read as 125? Rule 14 could be taken to say so, since `0125` is accepted. But it's far likelier to be 0.125 with a decimal comma, so rule 7 wins, and a comma in a number below 1,000 is refused.
+- Should the Greek iota subscript, U+0345, be ignored in a name? It's among the accents to ignore, but ᾳ in capitals is ΑΙ. So rule 17 wins, and it counts as ι: Θρᾴκη is ΘΡΑΙΚΗ, and isn't Θράκη.
 
 ## Rules that must always hold
 1. A convention matches an invoice only if it reproduces every printed amount to the cent.
@@ -20,9 +21,10 @@
 14. Putting thousands commas into a quantity, a unit price, an amount or the tolerance never changes the report, the triage or the exit code.
 15. Accepting thousands commas doesn't change the answer for any file that was accepted without them.
 16. A line below a subtotal or discount that has a line above it never changes that row's expected amounts.
+17. Writing a name or an invoice number in capitals never changes a verdict.
 
 ## Other rules
-- Supplier names and invoice numbers are compared without case or surrounding spaces, and are shown as first typed, with � for a tab or another control character. Inside one, any run of white space counts as one space, so "AcmeTools" is still another name. An invoice's rows needn't be together.
+- Supplier names and invoice numbers are shown without surrounding spaces, and with � for a tab or another control character. Inside one, any run of white space counts as one space, so "AcmeTools" is still another name. An invoice's rows needn't be together.
 - A file is refused for an unknown heading, a cell that its row has no use for, a repeated subtotal, discount, rate or total row (so also an invoice that's entered twice), or having no invoices.
 - Printed amounts and fixed discounts are whole cents. They and the computed amounts have up to 15 digits before the point. Percentages have up to 6 decimal places, and quantities and prices any number.
 - A number with commas needs one between every three digits, counting back from the point, and none anywhere else. So `1,50`, `1.234,50`, `1234,567` and `1,23,456` are refused. `1,250` is always 1250, and never 1.25. Commas don't count as digits, and a percentage can't have them.

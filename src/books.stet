@@ -59,8 +59,23 @@ fn read_supplier(rows: [Row]) -> Supplier {
   Supplier { name: rows[0].cells[:supplier], invoices: grouped(rows, :invoice).map(read_invoice) }
 }
 
-// Case doesn't count, and any run of white space is one space.
-fn name_key(name: Str) -> Text { unicode.name_key(unicode.words(name).join(" ")) }
+// Case, accents and zero-width spaces don't count, and any run of white space is one space.
+fn name_key(name: Str) -> Text {
+  // Case is folded first, since the capital of the accent U+0345 is a letter: ᾳ becomes ΑΙ.
+  folded = unicode.nfd(unicode.name_key(name))
+  var plain = ""
+  for character in folded.chars {
+    match character {
+      '\u{300}'..='\u{36f}' | '\u{200b}' => {}
+      'ı' => plain.push('i')
+      '‘' | '’' => plain.push('\'')
+      else => plain.push_char(character)
+    }
+  }
+
+  // Dropping a character can leave the marks around it out of their normal order.
+  unicode.nfd(unicode.words(plain).join(" "))
+}
 
 fn name_key_in(row: Row, column: Column) -> Text? {
   claim result == row.cells.get(column).map(name => name_key(name))
