@@ -1095,3 +1095,28 @@ test "capitals, accents, apostrophes and zero-width spaces don't hide a flag" wi
     """
   expect_triage("", rows, expected)
 }
+
+test "ditto marks don't make an invoice vanish" with scenarios {
+  in_descriptions = """
+    supplier,invoice,kind,description,quantity,unit_price,tax_rate,gross
+    Acme,1,line,Bolts,1,10.00,20,
+    Acme,1,total,",,,,12.00
+    Acme,2,line,Nuts,1,5.00,20,
+    Acme,2,total,",,,,12.00
+
+    """
+  in_last_column = """
+    supplier,invoice,kind,quantity,unit_price,tax_rate,gross,note
+    Acme,1,line,1,10.00,20,,Bolts
+    Acme,1,total,,,,12.00,"
+    Acme,2,line,1,10.00,20,,Nuts
+    Acme,2,total,,,,99.00,"
+
+    """
+  message = "row 3: a ditto mark (\") seems to have joined this row to a later one. "
+    + "Write out what it stands for"
+  with_tool(() => {
+    write_file("in.csv", each(in_descriptions, in_last_column))
+    expect run_command(each("in.csv", "--triage in.csv")) == refusal(message)
+  })
+}
