@@ -14,6 +14,51 @@ test "no column is dropped unnoticed" {
   expect rows("net,tax\n1,234.50,2\n") fails csv.ParseError { line: 2, .. }
 }
 
+// Returns the row that's blamed for a ditto mark, or none if the text is accepted.
+fn ditto_row(text: Str) -> Size? {
+  _ = rows(text) catch Mistake(mistake) {
+    expect mistake.message.contains("ditto")
+    return mistake.row
+  }
+
+  none
+}
+
+test "no row is lost between ditto marks, whichever two cells they're in" {
+  ending = each("\n", "\r\n")
+  var grid = List.filled(5, List<Text>.filled(4, each("1", "")))
+  grid[0] = ["description", "net", "date", "note"]
+  upper = each(0..4)
+  (upper_column, lower_column) = (each(0..4), each(0..4))
+  grid[upper][upper_column] = "\""
+  grid[each(upper + 1..5)][lower_column] = "\""
+  text = grid.map(cells => cells.join(",") + ending).join("") + "1,1,1,1"
+  if upper_column == 3 and lower_column == 0 {
+    // Their cell has a line break at each end, as a real note may, but its row is too long.
+    expect rows(text) fails _
+  } else {
+    expect ditto_row(text) == upper + 1
+  }
+}
+
+test "a ditto mark's row is the spreadsheet's, even if a third one is never closed" {
+  text = "note,net\n\"two\nlines\",1\n\n\",2\n\",3{each("", "\n", "\n\",4\n")}"
+  expect ditto_row(text) == 4
+}
+
+test "only a cell's ends and its line break say whether it came from ditto marks" {
+  (first, last) = (each(",", "\n", "\r\n", " ", "x", "\"\""), each(",", "\n", "\r\n", " ", "x"))
+  cell = "{first}{each("", "a,b", ",\n,", "\r")}{last}"
+  is_refused = match (first, last) {
+    (",", ",") => cell.has('\n') or cell.has('\r')
+    (",", "\n" | "\r\n") | ("\n" | "\r\n", ",") => true
+    else => false
+  }
+
+  expect ditto_row("net,{each("note", "supplier")}\n1,\"{cell}\"\n")
+    == if is_refused { some(2) } else { none }
+}
+
 test "an amount is whole cents, and is never rounded or guessed at" {
   expect row_with(:net, each("-1.5", "-1.50", "-1.5000")).money_in(:net) == -1.50
   expect row_with(:net, "1").money_in(:tax) is none
