@@ -3,6 +3,7 @@
 ## Open questions about the spec
 - Should `0,125` be read as 125? Rule 14 could be taken to say so, since `0125` is accepted. But it's far likelier to be 0.125 with a decimal comma, so rule 7 wins, and a comma in a number below 1,000 is refused.
 - Should the Greek iota subscript, U+0345, be ignored in a name? It's among the accents to ignore, but ᾳ in capitals is ΑΙ. So rule 17 wins, and it counts as ι: Θρᾴκη is ΘΡΑΙΚΗ, and isn't Θράκη.
+- Should the test for ditto marks be wider? Rows can still vanish if the first mark has a space behind it, or if it's closed by an unquoted `Bolts 5"`. That goes against the aim of rule 7, but such a file is valid CSV, and the owner asked for all other cells to be read as they are.
 
 ## Rules that must always hold
 1. A convention matches an invoice only if it reproduces every printed amount to the cent.
@@ -26,6 +27,7 @@
 ## Other rules
 - Supplier names and invoice numbers are shown without surrounding spaces, and with � for a tab or another control character. Inside one, any run of white space counts as one space, so "AcmeTools" is still another name. An invoice's rows needn't be together.
 - A file is refused for an unknown heading, a cell that its row has no use for, a repeated subtotal, discount, rate or total row (so also an invoice that's entered twice), or having no invoices.
+- In looking for ditto marks, a line break is a line feed or a carriage return, and a cell's ends are taken before its spaces are trimmed. Headings and ignored columns count too. Such a cell is reported ahead of any other fault, unless the CSV's quotes or line endings are broken in its row or above it.
 - Printed amounts and fixed discounts are whole cents. They and the computed amounts have up to 15 digits before the point. Percentages have up to 6 decimal places, and quantities and prices any number.
 - A number with commas needs one between every three digits, counting back from the point, and none anywhere else. So `1,50`, `1.234,50`, `1234,567` and `1,23,456` are refused. `1,250` is always 1250, and never 1.25. Commas don't count as digits, and a percentage can't have them.
 - A credit is rounded as the same charge would be: `down` is toward zero, and `up` and `half-up` are away from it.

@@ -25,6 +25,8 @@ An invoice needs a line and a total. Leave blank whatever it doesn't print. If i
 
 **Supplier names and invoice numbers** are compared without case, extra spaces, zero-width spaces (U+200B) or accents (U+0300 to U+036F, even when built into a letter). ı counts as i, and ‘ and ’ count as '. So Yılmaz is YILMAZ, Café is CAFE and O'Neil is O’Neil, and each is shown as it was first typed. Other marks and punctuation still count, so ONeil is another supplier, and Søren isn't Soren. The Greek iota subscript (U+0345) counts as ι, as it does in capitals. If two suppliers really differ by just an accent, add something to one's name.
 
+**Don't use ditto marks,** since CSV makes one cell of all that's between two bare `"`. The file is refused, with the row where that cell starts, if any cell holds a line break, has a comma at one end, and has a comma or a line break at the other. That goes for a real note of that shape too. Other cells may have line breaks and quotes, so rows can still vanish unnoticed after a ditto mark with a space behind it, or between a ditto mark and an unquoted cell that ends in one, such as `Bolts 5"`.
+
 **Thousands commas** are accepted in `quantity`, `unit_price`, `discount_amount`, `net`, `tax` and `gross`, but not in percentages. They're optional, and the cell goes in double quotes, as in `"1,234.50"`. A comma that isn't between thousands, as in `1,50` or `0,125`, gets the file refused. Decimal commas aren't understood, so `1,250` is always 1250. The report and the triage write their amounts without commas.
 
 ## The conventions
@@ -131,7 +133,7 @@ The proofs don't cover a run that crashes, and don't say that a good file is acc
 
 ## What's only tested
 - Python's arithmetic, against cases worked by hand and against a version in exact fractions. That's on generated invoices under every convention, with percentages of up to 6 decimal places and quantities and prices of up to 12. That version uses the same formulas, so splitting a gross price is also checked against the same sale priced before tax. Other generated tests check that a credit note undoes its invoice, that a fixed discount goes the right way, that lines below a subtotal or a discount never change it, and that under amounts by `discount` the rates' shares add up to the invoice's discount. Dropping the sign of an expected discount is part of this arithmetic.
-- Splitting the file into rows and cells, matching cells to headings, numbering the rows, and accepting good files, on generated spreadsheets with mixed rows, columns and spellings, which include any white space inside a name, and numbers with and without thousands commas. Every Unicode character is tried in a name, against its capital, its lower case and its form without accents. Every way of putting single commas into sample numbers of up to 10 digits before the point is tried too. Otherwise, which files are refused, and with what message, rests on fixed cases.
+- Splitting the file into rows and cells, matching cells to headings, numbering the rows, and accepting good files, on generated spreadsheets with mixed rows, columns and spellings, which include any white space inside a name, and numbers with and without thousands commas. Every Unicode character is tried in a name, against its capital, its lower case and its form without accents. Every way of putting single commas into sample numbers of up to 10 digits before the point is tried too, and so are ditto marks in every two cells on different rows of a small sheet. Otherwise, which files are refused, and with what message, rests on fixed cases.
 - The rest of the printed report: the tables of conventions, all that's below the first line of a flag or a warning, the words for BREAKS, DISPUTED and a warning, and the counts. These are compared with a plain version of the report on those spreadsheets, which have up to 12 invoices. The layout rests on fixed cases.
 - The triage's `step` and `row`, and how each row is written as CSV. The whole output is compared with a plain version on those spreadsheets. Which tolerances are accepted rests on fixed cases.
 - The built program, on an invoice of 1,000 lines and on a file of 1,400 invoices. Its triage is run on the second.

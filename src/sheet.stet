@@ -30,6 +30,7 @@ pub fn rows(text: Str) -> List<Row> {
   // It never stops before the end of the text.
   claim if succeeds { last csv.Reader.next returned false }
 
+  refuse_ditto_marks(text)
   var reader = csv.named_reader(text, ',')
   reader.rename_columns(name => name.trim().lower_ascii().replace(" ", "_"))
   for name in reader.names {
@@ -59,6 +60,29 @@ pub fn rows(text: Str) -> List<Row> {
   }
 
   found
+}
+
+// Two cells that are a bare " quote all that's between them, starting and ending with a separator.
+// A line break at each end doesn't count, since a real note may have that.
+fn is_between_ditto_marks(cell: Str) -> Bool {
+  if not cell.has('\n') and not cell.has('\r') { return false }
+  (cell[0], cell[cell.size - 1]) is (',', ',' | '\n' | '\r') | ('\n' | '\r', ',')
+}
+
+// This reads the text without its headings, to see them too, and any row of the wrong length.
+fn refuse_ditto_marks(text: Str) {
+  var reader = csv.reader(text, ',')
+
+  // If the text isn't CSV, `rows` says so when it gets that far.
+  while (reader.next() catch _ { false }) {
+    if reader.row.any(cell => is_between_ditto_marks(cell)) {
+      fail Mistake {
+        row: reader.row_number,
+        message: "a ditto mark (\") seems to have joined this row to a later one. "
+          + "Write out what it stands for",
+      }
+    }
+  }
 }
 
 pub fn Row.mistake(self, take message: Text) -> Mistake { Mistake { row: @number, message } }
