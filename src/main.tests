@@ -1120,3 +1120,31 @@ test "ditto marks don't make an invoice vanish" with scenarios {
     expect run_command(each("in.csv", "--triage in.csv")) == refusal(message)
   })
 }
+
+test "a zero percentage leaves a fixed discount on, and notes may have line breaks" with scenarios {
+  input = """
+    supplier,invoice,kind,quantity,unit_price,discount_percent,discount_amount,tax_rate,net,tax,gross,note
+    Acme,1,line,1,100,0,10,20,,,,"Bolts,
+    M8,"
+    Acme,1,total,,,,,,,,108,\"\"\"\"
+    Acme,2,line,-1,100,0.0%,-10,20,,,,"
+    Paid, late
+    "
+    Acme,2,total,,,,,,,,-108,\"\"\"\"
+    Acme,3,line,1,100,0,10,20,,,,
+    Acme,3,total,,,,,,,,120,
+    Acme,4,line,1,100,10,0,20,,,,
+    Acme,4,total,,,,,,,,108,
+
+    """
+  expected = """
+    query,Acme,3,UNEXPLAINED,total gross,7,12.00,12.00,12.00,12.00,2
+    query,Acme,4,UNEXPLAINED,line 1 discount,8,10.00,10.00,0.00,0.00,2
+    ok,Acme,1,,,,0.00,0.00,0.00,0.00,2
+    ok,Acme,2,,,,0.00,0.00,0.00,0.00,2
+    """
+  with_tool(() => {
+    expect run_command("--triage", input: input)
+      == CommandResult { exit_code: 1, stdout: triage_output(expected) }
+  })
+}
