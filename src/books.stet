@@ -121,9 +121,14 @@ spec fn is_kind(row: Row, kind: Kind) -> Bool {
   row.cells.get(:kind) is some(name) and name.lower_ascii() == kind.name
 }
 
-// A discount_amount is only a printed amount if it's beside a percentage.
+spec fn has_percentage_off(row: Row) -> Bool {
+  row.discount_percent() returns some(percent) and percent > 0
+}
+
+// A line's discount_amount is only a printed amount if it's beside a percentage above zero.
 spec fn prints(row: Row, figure: Figure) -> Bool {
-  row.cells.has(column_for(figure)) and (figure != :discount or row.cells.has(:discount_percent))
+  row.cells.has(column_for(figure))
+    and (figure != :discount or not is_kind(row, :line) or has_percentage_off(row))
 }
 
 spec fn unsigned_cents(amount: Money) -> Int { max(amount.units, -amount.units) }
@@ -148,7 +153,8 @@ spec fn is_line_in(line: Line, row: Row) -> Bool {
     and row.discount_percent() returns percent
     and line.discount_percent == (percent else 0)
     and row.money_in(:discount_amount) returns fixed
-    and line.fixed_discount.units == if percent is none { unsigned_cents(fixed else 0) } else { 0 }
+    and line.fixed_discount.units
+      == if has_percentage_off(row) { 0 } else { unsigned_cents(fixed else 0) }
 }
 
 // `lines_above` is the number of the invoice's lines that come before this row.

@@ -43,6 +43,12 @@ test "every kind of row gives its terms and its printed amounts" {
   ]
 }
 
+test "beside a zero percentage, a discount row's amount is still a printed one" {
+  found = read_rows([a_line, "Acme,1,discount,,,0,2,,,,", a_total])[0].invoices[0]
+  expect found.printed[0]
+    == Printed { step: Step { part: :discount, figure: :discount }, amount: 2, row: 3 }
+}
+
 test "rows are gathered by supplier and number, wherever they are" {
   suppliers = read_rows([
     a_total,

@@ -34,6 +34,7 @@ const invoice_numbers: List<List<Text>> = [
 
 const rates: List<Percent> = [0, 5, 8.875, 20]
 const discounts: List<DiscountPercent> = [0, 0, 10, 12.345678]
+const no_percentages: List<Text> = ["", "", "", "0", "00", "-0", "0.0%", "0 %", "0.00000000"]
 
 const headings: List<Text> = [
   "supplier", "invoice", "kind", "quantity", "unit_price", "discount_percent", "discount_amount",
@@ -178,7 +179,12 @@ fn cells_of(edit rng: Rng, entry: Entry) -> Map<Text, Text> {
       cells["quantity"] = line.quantity
       cells["unit_price"] = line.unit_price
       cells["tax_rate"] = "{line.tax_rate}{sign}"
-      if line.discount_percent > 0 { cells["discount_percent"] = "{line.discount_percent}{sign}" }
+      cells["discount_percent"] = if line.discount_percent > 0 {
+        "{line.discount_percent}{sign}"
+      } else {
+        pick(edit rng, no_percentages)
+      }
+
       if line.fixed_discount > 0 { cells["discount_amount"] = "{line.fixed_discount}" }
     }
     :subtotal => cells["kind"] = "subtotal"
