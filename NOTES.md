@@ -22,7 +22,7 @@
 14. Putting thousands commas into a quantity, a unit price, an amount or the tolerance never changes the report, the triage or the exit code.
 15. Accepting thousands commas doesn't change the answer for any file that was accepted without them.
 16. A line below a subtotal or discount that has a line above it never changes that row's expected amounts.
-17. Writing a name or an invoice number in capitals never changes a verdict.
+17. Writing a name or an invoice number in capitals, or filling a line's blank `discount_percent` with 0, never changes a verdict.
 
 ## Other rules
 - Supplier names and invoice numbers are shown without surrounding spaces, and with � for a tab or another control character. Inside one, any run of white space counts as one space, so "AcmeTools" is still another name. An invoice's rows needn't be together.

@@ -13,13 +13,13 @@ Use one UTF-8 CSV file like [the example](examples/invoices.csv), with commas be
 
 | kind | What it's worked out from | Printed amounts to check |
 |-|-|-|
-| `line` | `quantity`, `unit_price`, `tax_rate` (20 or 20%), and any `discount_percent` or fixed `discount_amount` | `net`, `tax`, `gross`, and a `discount_amount` beside a percentage |
+| `line` | `quantity`, `unit_price`, `tax_rate` (20 or 20%), and any `discount_percent` or fixed `discount_amount` | `net`, `tax`, `gross`, and a `discount_amount` beside a percentage above zero |
 | `subtotal` | the lines above it, without the `discount` row | `net`, `tax`, `gross` |
 | `discount` | `discount_percent`, off the lines above it | `discount_amount` |
 | `rate` | `tax_rate`, for a row of the tax summary | `net`, `tax`, `gross` |
 | `total` | everything | `net`, `tax`, `gross` |
 
-An invoice needs a line and a total. Leave blank whatever it doesn't print. If its prices include tax, its line amounts go under `gross`. The sign of a `discount_amount` doesn't count, and every other sign does. Enter a fixed discount off the whole invoice as a line with a negative price. Columns named `date`, `description` and `note` are ignored, and unused ones can be left out.
+An invoice needs a line and a total. Leave blank whatever it doesn't print. If its prices include tax, its line amounts go under `gross`. On a line, a `discount_percent` of zero, such as `0` or `0.0%`, is as if blank. Beside any other percentage, a `discount_amount` is a printed amount, even if it's 0. On a `discount` row a zero is 0% off, and the other kinds of row can't have a `discount_percent` at all. The sign of a `discount_amount` doesn't count, and every other sign does. Enter a fixed discount off the whole invoice as a line with a negative price. Columns named `date`, `description` and `note` are ignored, and unused ones can be left out.
 
 **Keep an invoice's rows in the order in which it prints them.** A `subtotal` or a `discount` row covers just that invoice's lines that are above it in the file, or all of them if none is. So delivery or a fixed discount that's entered below one isn't counted in it, and sorting the spreadsheet can change a verdict. A subtotal leaves out the `discount` row even if it's below it, and an invoice can have only one of each. `rate` and `total` rows count lines wherever they are.
 
@@ -100,7 +100,7 @@ Rows go `query`, `check`, `harmless`, `ok`. Within an action the largest `gap_ma
 **Reading,** once the file has been split into rows and each cell has been matched to its heading:
 
 - Every row goes to the one supplier and the one invoice that it names. Which spellings count as the same name is only tested.
-- An invoice has just the lines, the discount and the printed amounts that its rows give, each amount once, with its own row and step.
+- An invoice has just the lines, the discount and the printed amounts that its rows give, each amount once, with its own row and step. A line's `discount_amount` is a fixed discount exactly when its percentage is blank or zero.
 - The lines above its subtotal and above its discount are counted correctly. That those rows then cover just those lines is part of Python's arithmetic, which is only tested.
 - A number in a cell is read exactly, or the file is refused. Only its commas and the sign of a `discount_amount` are dropped, so in a file that's accepted they can't change a verdict.
 - The file is refused if a number has a comma after its point, or one that isn't followed by a group of exactly three. Refusing other misplaced commas, as in `1234,567` and `0,125`, is only tested. So is accepting well-placed ones.

@@ -308,9 +308,10 @@ fn add_terms(edit terms: Terms, row: Row, kind: Kind) -> Part {
   }
 }
 
-// A discount_amount by itself is a fixed discount. Beside a percentage, it's an amount to check.
+// A line's discount_amount is a fixed discount, unless it's beside a percentage above zero. Then
+// it's an amount to check.
 fn has_fixed_discount(row: Row) -> Bool {
-  row.cells.has(:discount_amount) and not row.cells.has(:discount_percent)
+  row.cells.has(:discount_amount) and (row.discount_percent() else 0) == 0
 }
 
 fn without_sign(amount: Money) -> Discount {
@@ -333,6 +334,7 @@ fn line_in(row: Row) -> Line {
 }
 
 fn printed_in(row: Row, part: Part) -> List<Printed> {
+  proved require (part is :line(_)) == is_kind(row, :line)
   claim if succeeds { result.size == amount_count(row) }
   claim if succeeds {
     every amount in result { amount.step.part == part and is_amount_in(amount, row) }
@@ -348,7 +350,7 @@ fn printed_in(row: Row, part: Part) -> List<Printed> {
 
   var printed = List<Printed>()
   for figure in Figure.all {
-    if figure is :discount and has_fixed_discount(row) { continue }
+    if figure is :discount and part is :line(_) and has_fixed_discount(row) { continue }
     if row.money_in(column_for(figure)) is some(typed) {
       amount: Money = if figure is :discount { without_sign(typed) } else { typed }
       printed.push(Printed { step: Step { part, figure }, amount, row: row.number })
