@@ -1148,3 +1148,59 @@ test "a zero percentage leaves a fixed discount on, and notes may have line brea
       == CommandResult { exit_code: 1, stdout: triage_output(expected) }
   })
 }
+
+test "with no gross, a warning goes by the net and the tax together" with scenarios {
+  rows = """
+    Acme,1,line,100,0.101,,,20,,,
+    Acme,1,total,,,,,,11,3,
+    Acme,2,line,110,0.101,,,20,,,
+    Acme,2,total,,,,,,12.1,3.3,
+    Acme,3,line,100,0.128,,,25,,,
+    Acme,3,total,,,,,,13,4,
+    Acme,4,line,-100,0.101,,,20,,,
+    Acme,4,total,,,,,,-11,-3,
+    """
+  expected = """
+    Acme
+      Likely convention, which matches 4 of 4 invoices:
+        prices  amounts by  tax by  rounding
+        net     unit        unit    up
+
+      Invoice 1 passes, but rounding moves its total by more than 1.00.
+        step       row  printed  unrounded  difference
+        total net    3    11.00      10.10       +0.90
+        total tax    3     3.00       2.02       +0.98
+
+      Invoice 2 passes, but rounding moves its total by more than 1.00.
+        step       row  printed  unrounded  difference
+        total tax    5     3.30       2.22       +1.08
+
+      Invoice 4 passes, but rounding moves its total by more than 1.00.
+        step       row  printed  unrounded  difference
+        total net    9   -11.00     -10.10       -0.90
+        total tax    9    -3.00      -2.02       -0.98
+
+    4 invoices checked, 0 flagged, 3 with large rounding.
+    """
+  expect_report(rows, expected, exit_code: 0)
+}
+
+test "with no gross, heavy rounding goes by the net and the tax together" with scenarios {
+  rows = """
+    Acme,1,line,100,0.101,,,20,,,
+    Acme,1,total,,,,,,11,3,
+    Acme,2,line,110,0.101,,,20,,,
+    Acme,2,total,,,,,,12.1,3.3,
+    Acme,3,line,100,0.128,,,25,,,
+    Acme,3,total,,,,,,13,4,
+    Acme,4,line,-100,0.101,,,20,,,
+    Acme,4,total,,,,,,-11,-3,
+    """
+  expected = """
+    check,Acme,2,WARNING,total tax,5,0.00,1.08,0.00,2.07,4
+    check,Acme,1,WARNING,total net,3,0.00,0.98,0.00,1.88,4
+    check,Acme,4,WARNING,total net,9,0.00,0.98,-1.88,0.00,4
+    ok,Acme,3,,,,0.00,0.00,0.00,0.00,4
+    """
+  expect_triage("", rows, expected)
+}
