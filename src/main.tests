@@ -1,4 +1,5 @@
 // These tests run the real main, and the real Python, on a simulated machine.
+import random
 import server/scenarios { CommandResult, run_command, write_file }
 import ./plain_report
 import ./spreadsheets
@@ -1203,4 +1204,23 @@ test "with no gross, heavy rounding goes by the net and the tax together" with s
     ok,Acme,3,,,,0.00,0.00,0.00,0.00,4
     """
   expect_triage("", rows, expected)
+}
+
+// Each unit's price and tax are rounded up, which moves the total by up to two cents a unit.
+test "rounding of about 1.00 with no gross agrees with a plain version" (seed: u32) with scenarios {
+  set_time_limit(120s)
+  var rng = random.new(seed)
+  quantity = rng.between(60, 120) * if rng.chance(0.5) { 1 } else { -1 }
+  mills = rng.between(100, 999)
+  cents = mills.ceil_div(10)
+  (net, tax) = (Cents.units(quantity * cents), Cents.units(quantity * cents.ceil_div(5)))
+  input = with_headings("A,1,line,{quantity},0.{mills},,,20,,,\nA,1,total,,,,,,{net},{tax},")
+  report_due = plain_report.expected(books.read(input))
+  (exit_code, rows) = plain_report.expected_triage(books.read(input), 5)
+  with_tool(() => {
+    ran = run_command("", input: input)
+    expect (ran.exit_code, plain_report.without_layout(ran.stdout)) == report_due
+    expect run_command("--triage", input: input)
+      == CommandResult { exit_code: u8(exit_code), stdout: triage_output(rows.join("\n")) }
+  })
 }

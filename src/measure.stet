@@ -1,7 +1,8 @@
 // Measures how far an invoice is from its yardsticks, and decides what to do about it.
-import ./convention { Convention }
+import ./convention { Convention, Prices }
 import ./invoice { Cents, Figure, Money, Step }
 import ./trial { Trial }
+import ./warning { has_large_rounding, unrounded }
 
 // The largest difference that the bookkeeper will write off.
 pub type Tolerance = Money where 0 <= it
@@ -69,6 +70,13 @@ fn overcharge(trial: Trial, how: Convention) -> Cents {
 
   if total_excess(trial, how, :gross) is some(excess) { return excess }
   (total_excess(trial, how, :net) else 0) + (total_excess(trial, how, :tax) else 0)
+}
+
+// Whichever amounts the total row prints, being charged over 1.00 more or less than the unrounded
+// total counts as large rounding.
+pub proof fn large_overcharge_is_large_rounding(trial: Trial, prices: Prices) {
+  claim has_large_rounding(trial, prices)
+    or -100 <= overcharge(trial, unrounded(prices)).units <= 100
 }
 
 // The least and the greatest of an amount, over all of an invoice's yardsticks.

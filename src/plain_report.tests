@@ -135,10 +135,18 @@ fn unrounded(like: Int) -> Int {
   those(how => choices(how) == [choices(like)[0], "total", "display", "half-up"])[0]
 }
 
+// Takes amounts with how far each is from the unrounded one, and returns those to warn of.
+fn far_out(amounts: [(Printed, Int)]) -> List<(Printed, Int)> {
+  totals = amounts.filter(((printed, _)) => printed.step.part is :total)
+  far = totals.filter(((_, excess)) => excess.abs() > 100)
+  figures = totals.map(((printed, _)) => Text(printed.step.figure.name)).sorted()
+  is_sum_far = figures == ["net", "tax"] and totals.sum(((_, excess)) => excess).abs() > 100
+  if far.is_empty() and is_sum_far { totals } else { far }
+}
+
 // Returns nothing if its total is near the unrounded one.
 fn Worked.warning(self, first_likely: Int) -> List<Text> {
-  far = @working(unrounded(first_likely))
-    .filter(((printed, excess)) => printed.step.part is :total and excess.abs() > 100)
+  far = far_out(@working(unrounded(first_likely)))
   if far.is_empty() { return [] }
 
   lines: List<Text> = [
@@ -203,12 +211,11 @@ fn Worked.yardsticks(self, likely: [Int]) -> List<Int> {
   }
 
   exact = unrounded(usual[0])
-  for index, printed in @entry.printed {
-    moved = @expected[usual[0]][index].units - @expected[exact][index].units
-    if printed.step.part is :total and moved.abs() > 100 { return usual + [exact] }
-  }
+  moved = List.filled_by(@entry.printed.size, index => {
+    (@entry.printed[index], @expected[usual[0]][index].units - @expected[exact][index].units)
+  })
 
-  copy usual
+  if far_out(moved).is_empty() { copy usual } else { usual + [exact] }
 }
 
 fn Worked.overcharge(self, how: Int) -> Int {

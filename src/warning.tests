@@ -9,6 +9,30 @@ test "a total is only far out if it's more than 1.00 from the unrounded one, eit
   expect large_differences(trial, :net).map(difference => difference.excess()) == excesses
 }
 
+test "with no gross, the net and the tax are both listed if only their sum is far out" {
+  cases: List<(Int, Int, List<Int>)> = [
+    (50, 50, []),
+    (50, 51, [50, 51]),
+    (100, 1, [100, 1]),
+    (100, -100, []),
+    (101, 50, [101]),
+    (-50, 101, [101]),
+    (101, -101, [101, -101]),
+  ]
+  (in_net, in_tax, listed) = each(cases)
+  sign = each(1, -1)
+  (net, tax) = (Money.units(426 + sign * in_net), Money.units(85 + sign * in_tax))
+  trial =
+    Trial.run(bolts("1", [(:subtotal, :gross, 5.11), (:total, :net, net), (:total, :tax, tax)]))
+  expect large_differences(trial, :net).map(difference => sign * difference.excess().units)
+    == listed
+}
+
+test "a printed gross takes the place of the net plus the tax" {
+  trial = Trial.run(bolts("1", [(:total, :net, 5), (:total, :tax, 1.50), (:total, :gross, 5.11)]))
+  expect large_differences(trial, :net).is_empty()
+}
+
 test "only the total row counts" {
   part = each(Part.line(0), Part.subtotal, Part.rate(20))
   trial = Trial.run(bolts("1", [(part, :net, 9), (:total, :net, 4.26)]))
