@@ -1,7 +1,6 @@
 # Notes
 
 ## Open questions about the spec
-- Should `0,125` be read as 125? Rule 14 could be taken to say so, since `0125` is accepted. But it's far likelier to be 0.125 with a decimal comma, so rule 7 wins, and a comma in a number below 1,000 is refused.
 - Should the Greek iota subscript, U+0345, be ignored in a name? It's among the accents to ignore, but ᾳ in capitals is ΑΙ. So rule 17 wins, and it counts as ι: Θρᾴκη is ΘΡΑΙΚΗ, and isn't Θράκη.
 - Should the test for ditto marks be wider? Rows can still vanish if the first mark has a space behind it, or if it's closed by an unquoted `Bolts 5"`. That goes against the aim of rule 7, but such a file is valid CSV, and the owner asked for all other cells to be read as they are.
 
@@ -15,7 +14,7 @@
 7. Nothing that I typed is skipped or guessed at. A file that can't be read in full is refused, with the reason.
 8. A flagged invoice is never shown more wrong amounts than another candidate that gets as far would show.
 9. Under amounts by `discount`, the rates' shares add up to the invoice's discount exactly.
-10. An invoice whose total is more than 1.00 from the unrounded one is always flagged or warned of, and never both.
+10. An invoice whose total, with or without a printed gross, is more than 1.00 from the unrounded one is always flagged or warned of, and never both.
 11. A doubled space, or the sign of a `discount_amount`, never changes a verdict.
 12. In the triage, an invoice is never `harmless` or `ok` if any printed amount is more than the tolerance from what any of its yardsticks gives.
 13. In the triage, every invoice has exactly one row, with the same flag or warning as in the report, whatever the tolerance.
@@ -29,7 +28,7 @@
 - A file is refused for an unknown heading, a cell that its row has no use for, a repeated subtotal, discount, rate or total row (so also an invoice that's entered twice), or having no invoices.
 - In looking for ditto marks, a line break is a line feed or a carriage return, and a cell's ends are taken before its spaces are trimmed. Headings and ignored columns count too. Such a cell is reported ahead of any other fault, unless the CSV's quotes or line endings are broken in its row or above it.
 - Printed amounts and fixed discounts are whole cents. They and the computed amounts have up to 15 digits before the point. Percentages have up to 6 decimal places, and quantities and prices any number.
-- A number with commas needs one between every three digits, counting back from the point, and none anywhere else. So `1,50`, `1.234,50`, `1234,567` and `1,23,456` are refused. `1,250` is always 1250, and never 1.25. Commas don't count as digits, and a percentage can't have them.
+- A number with commas needs one between every three digits, counting back from the point, and none anywhere else. So `1,50`, `1.234,50`, `1234,567` and `1,23,456` are refused. So is a comma in a number below 1,000, as in `0,125`. `1,250` is always 1250, and never 1.25. Commas don't count as digits, and a percentage can't have them.
 - A credit is rounded as the same charge would be: `down` is toward zero, and `up` and `half-up` are away from it.
 - A gross that isn't whole cents is split exactly. Its tax or its net is then rounded, and the other is what that leaves of the rounded gross. With tax by unit, a line's tax is that of one unit times the quantity, even if the net is taken out first.
 - With `tax-down`, the tax is rounded toward zero under both kinds of gross prices, so they give the same amounts.
@@ -42,7 +41,7 @@
 - The working goes through the lines, the subtotal, the discount, the rates and the total, wherever their rows are. Within a row it's the discount, the figure that the prices give, the figure that's rounded, and then the remaining one.
 - How far a convention gets is the number of printed amounts that it reproduces before it diverges.
 - A supplier with no invoice that's explained has no likely convention.
-- A warning lists just the amounts that are more than 1.00 out, in the order of the working for the prices that it uses. The closing line counts the invoices that are warned of, if there are any.
+- A warning lists just the amounts that are more than 1.00 out, or the net and the tax if only their sum is, in the order of the working for the prices that it uses. The closing line counts the invoices that are warned of, if there are any.
 - The triage's tolerance is written as a printed amount is, so `0.050` is 0.05 and `1,000` is 1000, and `.05`, `+0.05` and `1e2` are refused. So is a second `--tolerance`, since one of the two would be skipped.
 - The tolerance applies to each printed amount by itself. If a total row prints no gross, the overcharge of a `harmless` invoice can be up to twice the tolerance.
 - In the triage's CSV, a cell is in double quotes only if it has a comma or a double quote, and every line ends with a line feed. Names are as the report shows them, even one that starts with `=`. Numbers have no plus or thousands separator.

@@ -62,7 +62,9 @@ The candidates for a flagged invoice are the likely conventions that don't repro
 4. then has the smallest sum of differences, ignoring signs;
 5. then comes first in the table of conventions above, taking prices, amounts by, tax by and rounding in turn.
 
-An invoice that isn't flagged gets a **warning** if an amount on its total row is more than 1.00 from the unrounded one, as when 10,000 at 0.001 is billed as 100.00. The unrounded amounts are what amounts by `total`, tax by `display` and `half-up` give, with the prices of the supplier's first likely convention, in the order of step 5. A warning isn't a flag, and doesn't change the exit code.
+An invoice that isn't flagged gets a **warning** if an amount on its total row is more than 1.00 from the unrounded one, as when 10,000 at 0.001 is billed as 100.00. If that row prints a net and a tax but no gross, their sum is also tested against the unrounded net plus the unrounded tax, each to the cent. If only the sum is more than 1.00 out, the warning lists both. If the row prints just one amount, only that is tested. The unrounded amounts are what amounts by `total`, tax by `display` and `half-up` give, with the prices of the supplier's first likely convention, in the order of step 5. A warning isn't a flag, and doesn't change the exit code.
+
+**A flag can hide large rounding, which the triage shows.** A flagged invoice gets no warning. So if a supplier's only invoice bills 10,000 at 0.001 as 100.01, the report shows just +0.01, while the triage says `check`, for up to 90.01.
 
 ## The triage
 `--triage` prints CSV in place of the report, with one row for every invoice and the worst first:
@@ -79,7 +81,7 @@ An invoice that isn't flagged gets a **warning** if an amount on its total row i
 
 The tolerance is the largest difference that you'll write off. It's 0.05 unless you give it, in whole cents. It may be 0, and may have thousands commas, as in `1,000`. The exit code is 1 if any row is `query` or `check`, and otherwise 0. It's 2 as for the report, and also for a tolerance that's negative, malformed or given without `--triage`.
 
-An invoice's **yardsticks** are its supplier's likely conventions or, if there are none, the one that the report compares it with. If the first of them, in the order of step 5, gives more than 1.00 above or below the unrounded amount for anything that's printed on the total row, the unrounded convention with the same prices is a yardstick too. Under one yardstick:
+An invoice's **yardsticks** are its supplier's likely conventions or, if there are none, the one that the report compares it with. If the first of them, in the order of step 5, gives more than 1.00 above or below the unrounded amount for anything that's printed on the total row, the unrounded convention with the same prices is a yardstick too. As for a warning, that includes the sum of a net and a tax that are printed without a gross. Under one yardstick:
 
 - The **gap** is the largest difference in any printed amount, on any row, ignoring its sign.
 - The **overcharge** is the total row's printed gross less the expected one. If that row prints no gross, it's the differences in its net and tax together, where they're printed. It's negative if you're charged too little or credited too much.
@@ -113,7 +115,8 @@ Rows go `query`, `check`, `harmless`, `ok`. Within an action the largest `gap_ma
 - The convention that a flagged invoice is compared with is the one that the five steps above choose.
 - A flagged invoice's differences are exactly the amounts that differ from that convention's. They're in the order in which an invoice is worked out, so the first is where it diverges.
 - Its nearest conventions are exactly those that match it and are the fewest choices away from that one. If any convention matches, there's at least one.
-- An invoice gets a warning exactly when it isn't flagged and an amount on its total row is more than 1.00 from the unrounded one. The warning has just those amounts, in the order in which they're worked out.
+- An invoice gets a warning exactly when it isn't flagged and an amount on its total row is more than 1.00 from the unrounded one, or the sum of its net and tax is and it prints no gross. The warning has just the amounts that are that far out, or both if only their sum is, in the order in which they're worked out.
+- So an invoice that charges over 1.00 more or less than the unrounded amounts, with or without a printed gross, is always flagged or warned of.
 
 **Reporting,** however many invoices there are:
 

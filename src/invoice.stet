@@ -55,6 +55,15 @@ pub data Printed { step: Step, amount: Money, row: Size }
 // With nothing printed, every convention would match.
 pub data Invoice { number: Text, terms: Terms, printed: List<Printed> } where printed.size > 0
 
+// Returns where the total row's figure is in `printed`, or none if that's left blank.
+pub fn Invoice.find_total(self, figure: Figure) -> Size? {
+  spec step = Step { part: :total, figure }
+  claim (result is none) == every printed in @printed { printed.step != step }
+  claim if result is some(index) { index < @printed.size and @printed[index].step == step }
+
+  @printed.find_where(printed => printed.step == Step { part: :total, figure })
+}
+
 test "a number is plain digits, with an optional sign and fraction" {
   expect is_number(each("0", "-3", "0.0000166667", "007.50"))
   expect not is_number(each("", "-", "--1", "1.", ".5", "1.2.3", "1,5", "1e3", "1_0", "NaN", "٣"))

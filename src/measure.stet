@@ -52,8 +52,7 @@ fn total_excess(trial: Trial, how: Convention, figure: Figure) -> Cents? {
   claim (result is not none) == total_prints(trial, figure)
   claim is_total_over_by(trial, how, figure, (result else 0).units)
 
-  index =
-    try trial.invoice.printed.find_where(printed => printed.step == Step { part: :total, figure })
+  index = try trial.invoice.find_total(figure)
   excesses(trial, how)[index]
 }
 

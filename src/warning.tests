@@ -3,9 +3,15 @@ import ./samples { bolts }
 
 // Unrounded, the bolts have a net of 4.26, a tax of 0.85 and a gross of 5.11.
 test "a total is only far out if it's more than 1.00 from the unrounded one, either way" {
-  cases: List<(Money, List<Cents>)> = [(5.26, []), (5.27, [1.01]), (3.26, []), (3.25, [-1.01])]
-  (net, excesses) = each(cases)
-  trial = Trial.run(bolts("1", [(:total, :net, net), (:total, :tax, 0.86)]))
+  cases: List<(Money, Money, List<Cents>)> = [
+    (5.26, 0.85, []),
+    (5.26, 0.86, [1.00, 0.01]),
+    (5.27, 0.86, [1.01]),
+    (3.26, 0.86, []),
+    (3.25, 0.86, [-1.01]),
+  ]
+  (net, tax, excesses) = each(cases)
+  trial = Trial.run(bolts("1", [(:total, :net, net), (:total, :tax, tax)]))
   expect large_differences(trial, :net).map(difference => difference.excess()) == excesses
 }
 

@@ -2,7 +2,7 @@
 import ./convention { Convention, is_listed_before }
 import ./evidence
 import ./trial { Trial }
-import ./warning { unrounded }
+import ./warning { is_sum_far, unrounded }
 
 // It's likely or, if none is, it's the one that the report compares the invoice with.
 spec fn is_usual(trial: Trial, likely: [Convention], how: Convention) -> Bool {
@@ -17,10 +17,11 @@ spec fn is_first_usual(trial: Trial, likely: [Convention], how: Convention) -> B
 }
 
 spec fn moves_total(trial: Trial, how: Convention) -> Bool {
-  any index, printed in trial.invoice.printed {
-    moved = trial.expected[how][index].units - trial.expected[unrounded(how.prices)][index].units
-    printed.step.part is :total and (moved > 100 or moved < -100)
-  }
+  is_sum_far(trial, trial.expected[how], how.prices)
+    or any index, printed in trial.invoice.printed {
+      moved = trial.expected[how][index].units - trial.expected[unrounded(how.prices)][index].units
+      printed.step.part is :total and (moved > 100 or moved < -100)
+    }
 }
 
 pub spec fn is_yardstick(trial: Trial, likely: [Convention], how: Convention) -> Bool {
@@ -55,5 +56,5 @@ fn rounds_heavily(trial: Trial, how: Convention) -> Bool {
     }
   }
 
-  false
+  is_sum_far(trial, rounded, how.prices)
 }

@@ -39,3 +39,12 @@ test "rounding is only heavy if it moves the total row by more than 1.00, either
   entry.terms.lines = [Line { quantity: Text(quantity), unit_price: "0.005", tax_rate: 0 }]
   expect rounds_heavily(Trial.run(entry), each(unit_up, unit_down)) == (is_far and part is :total)
 }
+
+// Rounding up adds half a cent to each unit's net, and as much to its tax.
+test "the net and the tax count together as a gross would, whatever was printed" {
+  (quantity, is_far) = each(("100", false), ("102", true), ("-102", true))
+  part = each(Part.subtotal, Part.total)
+  var entry = bolts("1", [(part, :gross, 0), (:total, :net, 2.55), (:total, :tax, 0.51)])
+  entry.terms.lines = [Line { quantity: Text(quantity), unit_price: "0.025", tax_rate: 20 }]
+  expect rounds_heavily(Trial.run(entry), Convention { ..unit_up, tax_by: :unit }) == is_far
+}
