@@ -25,7 +25,7 @@ An invoice needs a line and a total. Leave blank whatever it doesn't print. If i
 
 **Supplier names and invoice numbers** are compared without case, extra spaces, zero-width spaces (U+200B) or accents (U+0300 to U+036F, even when built into a letter). ı counts as i, and ‘ and ’ count as '. So Yılmaz is YILMAZ, Café is CAFE and O'Neil is O’Neil, and each is shown as it was first typed. Other marks and punctuation still count, so ONeil is another supplier, and Søren isn't Soren. The Greek iota subscript (U+0345) counts as ι, as it does in capitals. If two suppliers really differ by just an accent, add something to one's name.
 
-**Don't use ditto marks,** since CSV makes one cell of all that's between two bare `"`. The file is refused, with the row where that cell starts, if any cell holds a line break, has a comma at one end, and has a comma or a line break at the other. That goes for a real note of that shape too. Other cells may have line breaks and quotes, so rows can still vanish unnoticed after a ditto mark with a space behind it, or between a ditto mark and an unquoted cell that ends in one, such as `Bolts 5"`.
+**Don't use ditto marks,** since CSV makes one cell of all that's between two bare `"`. The file is refused, with the row where that cell starts, if any cell holds a line break, has a comma at one end, and has a comma or a line break at the other. That goes for a real note of that shape too. Other cells may have line breaks and quotes, so rows can still vanish unnoticed if a ditto mark has a space beside it, or is closed by an unquoted cell that ends in one, such as `Bolts 5"`.
 
 **Thousands commas** are accepted in `quantity`, `unit_price`, `discount_amount`, `net`, `tax` and `gross`, but not in percentages. They're optional, and the cell goes in double quotes, as in `"1,234.50"`. A comma that isn't between thousands, as in `1,50` or `0,125`, gets the file refused. Decimal commas aren't understood, so `1,250` is always 1250. The report and the triage write their amounts without commas.
 
@@ -116,7 +116,7 @@ Rows go `query`, `check`, `harmless`, `ok`. Within an action the largest `gap_ma
 - A flagged invoice's differences are exactly the amounts that differ from that convention's. They're in the order in which an invoice is worked out, so the first is where it diverges.
 - Its nearest conventions are exactly those that match it and are the fewest choices away from that one. If any convention matches, there's at least one.
 - An invoice gets a warning exactly when it isn't flagged and an amount on its total row is more than 1.00 from the unrounded one, or the sum of its net and tax is and it prints no gross. The warning has just the amounts that are that far out, or both if only their sum is, in the order in which they're worked out.
-- So an invoice that charges over 1.00 more or less than the unrounded amounts, with or without a printed gross, is always flagged or warned of.
+- An invoice is always flagged or warned of if its overcharge, as the triage works it out, is more than 1.00 either way against the unrounded amounts. That holds with or without a printed gross.
 
 **Reporting,** however many invoices there are:
 
