@@ -19,7 +19,7 @@ Use one UTF-8 CSV file like [the example](examples/invoices.csv), with commas be
 | `rate` | `tax_rate`, for a row of the tax summary | `net`, `tax`, `gross` |
 | `total` | everything | `net`, `tax`, `gross` |
 
-An invoice needs a line and a total. Leave blank whatever it doesn't print. If its prices include tax, its line amounts go under `gross`. On a line, a `discount_percent` of zero, such as `0` or `0.0%`, is as if blank. Beside any other percentage, a `discount_amount` is a printed amount, even if it's 0. On a `discount` row a zero is 0% off, and the other kinds of row can't have a `discount_percent` at all. The sign of a `discount_amount` doesn't count, and every other sign does. Enter a fixed discount off the whole invoice as a line with a negative price. Columns named `date`, `description` and `note` are ignored, and unused ones can be left out.
+An invoice needs a line and a total. Leave blank whatever it doesn't print. If its prices include tax, its line amounts go under `gross`. On a line, a `discount_percent` of zero, such as `0` or `0.0%`, is as if blank. It still has to be a plain number, so `+0`, `.0`, `0.` and `0e0` are refused. Beside any other percentage, a `discount_amount` is a printed amount, even if it's 0. On a `discount` row a zero is 0% off, and the other kinds of row can't have a `discount_percent` at all. The sign of a `discount_amount` doesn't count, and every other sign does. Enter a fixed discount off the whole invoice as a line with a negative price. Columns named `date`, `description` and `note` are ignored, and unused ones can be left out.
 
 **Keep an invoice's rows in the order in which it prints them.** A `subtotal` or a `discount` row covers just that invoice's lines that are above it in the file, or all of them if none is. So delivery or a fixed discount that's entered below one isn't counted in it, and sorting the spreadsheet can change a verdict. A subtotal leaves out the `discount` row even if it's below it, and an invoice can have only one of each. `rate` and `total` rows count lines wherever they are.
 

@@ -127,3 +127,9 @@ test "a percentage may have its sign" {
   expect row_with(:discount_percent, "100").discount_percent() == 100
   expect row_with(:discount_percent, "100.01").discount_percent() fails Mistake { .. }
 }
+
+test "a zero percentage is written as any other is" {
+  expect row_with(:discount_percent, each("0", "-0", "0 %", "0.00000000")).discount_percent() == 0
+  malformed = each("+0", ".0", "0.", "0e0")
+  expect row_with(:discount_percent, malformed).discount_percent() fails Mistake { row: 2, .. }
+}
