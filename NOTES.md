@@ -1,9 +1,7 @@
 # Notes
 
 ## Open questions about the spec
-- Should the Greek iota subscript, U+0345, be ignored in a name? It's among the accents to ignore, but ᾳ in capitals is ΑΙ. So rule 17 wins, and it counts as ι: Θρᾴκη is ΘΡΑΙΚΗ, and isn't Θράκη.
-- Should the test for ditto marks be wider? Rows can still vanish if a mark has a space beside it, or if it's closed by an unquoted `Bolts 5"`. That goes against the aim of rule 7, but such a file is valid CSV, and the owner asked for all other cells to be read as they are.
-- Should `+0`, `.0`, `0.` and `0e0` count as a zero `discount_percent`? The owner asked for zero "however it's written", which is taken to mean in any form that a percentage can have. No number may have those forms, so the file is refused.
+There are none.
 
 ## Rules that must always hold
 1. A convention matches an invoice only if it reproduces every printed amount to the cent.
