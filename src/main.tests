@@ -1,19 +1,15 @@
 // These tests run the real main, and the real Python, on a simulated machine.
 import random
 import server/scenarios { CommandResult, run_command, write_file }
+import ./end_to_end/tool {
+  expect_report, expect_triage, one_line, refusal, triage_output, with_tool,
+}
 import ./plain_report
+import ./samples { with_headings }
 import ./spreadsheets
 
 const example: [u8] = embed "../examples/invoices.csv"
 const example_report: [u8] = embed "../examples/report.txt"
-
-const one_line = "supplier,invoice,kind,quantity,unit_price,tax_rate,gross\nAcme,1,line,1,5,20,\n"
-
-fn with_tool(scene: fn()) { scenarios.run(main, autostart: false, scene) }
-
-fn refusal(message: Str) -> CommandResult {
-  CommandResult { exit_code: 2, stderr: "detective: {message}\n" }
-}
 
 test "the example gives its report" with scenarios {
   with_tool(() => {
@@ -103,39 +99,6 @@ test "a name can't forge a line of the report or move the cursor" with scenarios
   with_tool(() => {
     output = run_command("", input: input).stdout
     expect output.starts_with("A\u{fffd}B\n") and output.contains("Invoice \u{fffd}[2J is")
-  })
-}
-
-test "input that can't be checked in full gives a reason, and no report" with scenarios {
-  with_tool(() => {
-    expect run_command("x") == refusal("\"x\": no such file or folder")
-    expect run_command("", input: "") == refusal("there are no invoices to check")
-    expect run_command("", input: one_line)
-      == refusal("row 2: invoice 1 has no total row with a net, a tax or a gross")
-    expect run_command("", input: "{one_line}Acme,1\n")
-      == refusal("a row has a different number of cells than the header, on line 3")
-    expect run_command("", input: "{one_line}Acme,1,line,1e9,5,0,\n")
-      == refusal("row 3: quantity is \"1e9\", but has to be a number such as 3 or -0.125")
-    expect run_command(
-      "",
-      input: "{one_line}Acme,1,line,{"9".repeat(20)},5,0,\nAcme,1,total,,,,6\n",
-    ) == refusal("invoice 1 from Acme: an amount has more than 15 digits before the point")
-
-    write_file("latin1.csv", concat(["supplier\nCaf", [0xe9]]))
-    expect run_command("latin1.csv") == refusal("the file isn't UTF-8. Save it as \"CSV UTF-8\"")
-  })
-}
-
-fn with_headings(rows: Str) -> Text {
-  "supplier,invoice,kind,quantity,unit_price,discount_percent,discount_amount,"
-    + "tax_rate,net,tax,gross\n{rows}\n"
-}
-
-// Expects the tool to print exactly this report on these rows, and by default to flag something.
-fn expect_report(rows: Str, expected: Str, exit_code: u8 = 1) {
-  with_tool(() => {
-    write_file("in.csv", with_headings(rows))
-    expect run_command("in.csv") == CommandResult { exit_code, stdout: "{expected}\n" }
   })
 }
 
@@ -572,20 +535,6 @@ test "a warning's unrounded amounts have the supplier's prices" with scenarios {
   expect_report(rows, expected, exit_code: 0)
 }
 
-fn triage_output(rows: Str) -> Text {
-  "action,supplier,invoice,flag,step,row,gap_min,gap_max,overcharge_min,overcharge_max,evidence\n"
-    + "{rows}\n"
-}
-
-// Expects exactly these rows of the triage, and by default that some are to be queried or checked.
-fn expect_triage(options: Str, rows: Str, expected: Str, exit_code: u8 = 1) {
-  with_tool(() => {
-    write_file("in.csv", with_headings(rows))
-    expect run_command("--triage {options} in.csv")
-      == CommandResult { exit_code, stdout: triage_output(expected) }
-  })
-}
-
 test "the triage puts mistakes first, and writes off up to 0.05" with scenarios {
   rows = """
     Acme Tools,A-101,line,3,3.35,10,1,20,9.05,,
@@ -681,15 +630,6 @@ test "an invoice is to be checked if its yardsticks disagree" with scenarios {
     ok,Cedar,1,,,,0.00,0.00,0.00,0.00,1
     """
   expect_triage("", rows, expected)
-}
-
-test "the triage refuses what the report does, in the same words" with scenarios {
-  too_large = "{one_line}Acme,1,line,{"9".repeat(20)},5,0,\nAcme,1,total,,,,6\n"
-  input = each("", one_line, "{one_line}Acme,1\n", too_large)
-  with_tool(() => {
-    refused = run_command("--triage", input: input)
-    expect refused.exit_code == 2 and refused == run_command("", input: input)
-  })
 }
 
 test "with a tolerance of 0, a cent is queried" with scenarios {
@@ -1095,31 +1035,6 @@ test "capitals, accents, apostrophes and zero-width spaces don't hide a flag" wi
     ok,ONeil,É-1,,,,0.00,0.00,0.00,0.00,1
     """
   expect_triage("", rows, expected)
-}
-
-test "ditto marks don't make an invoice vanish" with scenarios {
-  in_descriptions = """
-    supplier,invoice,kind,description,quantity,unit_price,tax_rate,gross
-    Acme,1,line,Bolts,1,10.00,20,
-    Acme,1,total,",,,,12.00
-    Acme,2,line,Nuts,1,5.00,20,
-    Acme,2,total,",,,,12.00
-
-    """
-  in_last_column = """
-    supplier,invoice,kind,quantity,unit_price,tax_rate,gross,note
-    Acme,1,line,1,10.00,20,,Bolts
-    Acme,1,total,,,,12.00,"
-    Acme,2,line,1,10.00,20,,Nuts
-    Acme,2,total,,,,99.00,"
-
-    """
-  message = "row 3: a ditto mark (\") seems to have joined this row to a later one. "
-    + "Write out what it stands for"
-  with_tool(() => {
-    write_file("in.csv", each(in_descriptions, in_last_column))
-    expect run_command(each("in.csv", "--triage in.csv")) == refusal(message)
-  })
 }
 
 test "a zero percentage leaves a fixed discount on, and notes may have line breaks" with scenarios {

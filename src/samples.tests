@@ -1,4 +1,4 @@
-// Invoices that several modules' tests use.
+// Conventions, invoices and spreadsheets that several modules' tests use.
 import ./convention { Convention }
 import ./invoice { Figure, Invoice, Line, Money, Part, Printed, Step, Terms }
 import ./trial { Trial }
@@ -28,4 +28,10 @@ pub fn pins(figure: Figure, amount: Money) -> Trial {
   var entry = bolts("1", [(:total, figure, amount)])
   entry.terms.lines = [Line { quantity: "10000", unit_price: "0.001", tax_rate: 20 }]
   Trial.run(entry)
+}
+
+// Returns a spreadsheet with these rows, and every column that's read.
+pub fn with_headings(rows: Str) -> Text {
+  "supplier,invoice,kind,quantity,unit_price,discount_percent,discount_amount,"
+    + "tax_rate,net,tax,gross\n{rows}\n"
 }
