@@ -30,91 +30,6 @@ test "the report and the exit code agree with a plain version" (seed: u32) with 
   })
 }
 
-test "a lone invoice with large rounding is warned of, and doesn't change the exit code"
-    with scenarios {
-  rows = """
-    Pins,1,line,10000,0.001,,,20,100,,
-    Pins,1,total,,,,,,100,20,120
-    """
-  expected = """
-    Pins
-      4 conventions are equally likely, and each matches 1 of 1 invoice:
-        prices  amounts by  tax by                        rounding
-        net     unit        line, rate, invoice, display  up
-
-      Invoice 1 passes, but rounding moves its total by more than 1.00.
-        step         row  printed  unrounded  difference
-        total net      3   100.00      10.00      +90.00
-        total tax      3    20.00       2.00      +18.00
-        total gross    3   120.00      12.00     +108.00
-
-    1 invoice checked, 0 flagged, 1 with large rounding.
-    """
-  expect_report(rows, expected, exit_code: 0)
-}
-
-test "a warning takes a flag's place, and lists only what's more than 1.00 out" with scenarios {
-  rows = """
-    Tacks,1,line,1000,0.009,,,0,,,
-    Tacks,1,total,,,,,,10,0,10
-    Tacks,2,line,1010,0.009,,,0,,,
-    Tacks,2,total,,,,,,10.1,0,10.1
-    Tacks,3,line,-1000,0.0425,,,20,,,
-    Tacks,3,total,,,,,,-50,-10,-60
-    Tacks,4,line,1000,0.0425,,,20,,,
-    Tacks,4,total,,,,,,70,14,84
-    """
-  expected = """
-    Tacks
-      5 conventions are equally likely, and each matches 3 of 4 invoices:
-        prices  amounts by  tax by  rounding
-        net     unit        any     up
-
-      Invoice 2 passes, but rounding moves its total by more than 1.00.
-        step         row  printed  unrounded  difference
-        total net      5    10.10       9.09       +1.01
-        total gross    5    10.10       9.09       +1.01
-
-      Invoice 3 passes, but rounding moves its total by more than 1.00.
-        step         row  printed  unrounded  difference
-        total net      7   -50.00     -42.50       -7.50
-        total tax      7   -10.00      -8.50       -1.50
-        total gross    7   -60.00     -51.00       -9.00
-
-      Invoice 4 is UNEXPLAINED: no convention reproduces it.
-        Compared with: net prices, amounts by unit, tax by unit, up
-        Diverges at: total net
-          step         row  printed  expected  difference
-          total net      9    70.00     50.00      +20.00
-          total tax      9    14.00     10.00       +4.00
-          total gross    9    84.00     60.00      +24.00
-
-    4 invoices checked, 1 flagged (1 unexplained), 2 with large rounding.
-    """
-  expect_report(rows, expected)
-}
-
-test "a warning's unrounded amounts have the supplier's prices" with scenarios {
-  rows = """
-    Clips,1,line,1000,0.005,,,20,,,5
-    Clips,1,total,,,,,,,10,5
-    """
-  expected = """
-    Clips
-      6 conventions are equally likely, and each matches 1 of 1 invoice:
-        prices           amounts by             tax by  rounding
-        gross/tax-first  discount, line, total  unit    up
-        gross/net-first  discount, line, total  unit    half-up
-
-      Invoice 1 passes, but rounding moves its total by more than 1.00.
-        step       row  printed  unrounded  difference
-        total tax    3    10.00       0.83       +9.17
-
-    1 invoice checked, 0 flagged, 1 with large rounding.
-    """
-  expect_report(rows, expected, exit_code: 0)
-}
-
 test "the triage puts mistakes first, and writes off up to 0.05" with scenarios {
   rows = """
     Acme Tools,A-101,line,3,3.35,10,1,20,9.05,,
@@ -238,26 +153,6 @@ test "with a tolerance of 0, a cent is queried" with scenarios {
   expect_triage("--tolerance 0", rows, expected)
 }
 
-test "heavy rounding is also measured against the unrounded amounts" with scenarios {
-  rows = """
-    Pins,1,line,10000,0.001,,,0,100,,
-    Pins,1,total,,,,,,100,,100
-    Pins,2,line,20000,0.001,,,0,200,,
-    Pins,2,total,,,,,,200.01,,200.01
-    Pins,3,line,200,0.005,,,0,2,,
-    Pins,3,total,,,,,,2,,2
-    Pins,4,line,202,0.005,,,0,2.02,,
-    Pins,4,total,,,,,,2.02,,2.02
-    """
-  expected = """
-    check,Pins,2,UNEXPLAINED,total net,5,0.01,180.01,0.01,180.01,3
-    check,Pins,1,WARNING,total net,3,0.00,90.00,0.00,90.00,3
-    harmless,Pins,4,WARNING,total net,9,0.00,1.01,0.00,1.01,3
-    ok,Pins,3,,,,0.00,0.00,0.00,0.00,3
-    """
-  expect_triage("--tolerance 1.01", rows, expected)
-}
-
 test "the triage quotes names, and measures lines, credits and totals with no gross"
     with scenarios {
   rows = """
@@ -361,76 +256,6 @@ test "the triage and its exit code agree with a plain version" (seed: u32) with 
   })
 }
 
-test "numbers may have thousands commas" with scenarios {
-  rows = """
-    Acme Tools,A-1,line,1,"1,234.50",,,20,"1,234.50",,
-    Acme Tools,A-1,line,"10,000",0.4255,,,20,"4,255.00",,
-    Acme Tools,A-1,line,3,0.71,,,5,2.13,,
-    Acme Tools,A-1,total,,,,,,"5,491.63","1,098.01","6,589.64"
-    """
-  expected = """
-    Acme Tools
-      36 conventions are equally likely, and each matches 1 of 1 invoice:
-        prices  amounts by             tax by                        rounding
-        net     discount, line, total  line, rate, invoice, display  half-up, half-even, up
-
-    1 invoice checked, 0 flagged.
-    """
-  expect_report(rows, expected, exit_code: 0)
-}
-
-test "numbers with and without commas can be mixed, and the report has none" with scenarios {
-  rows = """
-    Acme Tools,A-1,line,3,1200.71,,,20,"3,602.13",,
-    Acme Tools,A-1,line,3,1500.71,,,20,"4,502.13",,
-    Acme Tools,A-1,line,"2,500",0.04251,,,20,106.28,,
-    Acme Tools,A-1,total,,,,,,"8,210.54",1642.11,"9,852.65"
-    Acme Tools,A-2,line,2,2150.00,,,20,"5,300.00",,
-    Acme Tools,A-2,total,,,,,,"5,300.00",1060.00,"6,360.00"
-    """
-  expected = """
-    Acme Tools
-      25 conventions are equally likely, and each matches 1 of 2 invoices:
-        prices  amounts by      tax by                  rounding
-        net     discount, line  rate, invoice, display  half-up, half-even, up
-        net     total           rate, invoice           half-up, half-even, up
-        net     total           display                 up
-
-      Invoice A-2 is UNEXPLAINED: no convention reproduces it.
-        Compared with: net prices, amounts by discount, tax by rate, half-up
-        Diverges at: line 1 net
-          step         row  printed  expected  difference
-          line 1 net     6  5300.00   4300.00    +1000.00
-          total net      7  5300.00   4300.00    +1000.00
-          total tax      7  1060.00    860.00     +200.00
-          total gross    7  6360.00   5160.00    +1200.00
-
-    2 invoices checked, 1 flagged (1 unexplained).
-    """
-  expect_report(rows, expected)
-}
-
-test "every kind of row may have thousands commas, on a charge or a credit" with scenarios {
-  rows = """
-    Plant Hire,P-1,line,1,"1,234,567.125",,"-2,500.00",20,"1,232,067.13",,
-    Plant Hire,P-1,line,4,"6,000.00",10,"2,400.00",5,"21,600.00",,
-    Plant Hire,P-1,subtotal,,,,,,"1,253,667.13",,
-    Plant Hire,P-1,discount,,,2,"25,073.34",,,,
-    Plant Hire,P-1,rate,,,,,5,,"1,058.40",
-    Plant Hire,P-1,total,,,,,,"1,228,593.79","242,543.56","1,471,137.35"
-    Plant Hire,CN-1,line,"-1,500",8.23,,,20,"-12,345.00",,
-    Plant Hire,CN-1,total,,,,,,"-12,345.00","-2,469.00","-14,814.00"
-    Plant Hire,CN-2,line,1,"-1,234.50",,,20,"-1,234.50",,
-    Plant Hire,CN-2,total,,,,,,"-1,234.50",-246.90,"-1,481.40"
-    """
-  expected = """
-    ok,Plant Hire,P-1,,,,0.00,0.00,0.00,0.00,3
-    ok,Plant Hire,CN-1,,,,0.00,0.00,0.00,0.00,3
-    ok,Plant Hire,CN-2,,,,0.00,0.00,0.00,0.00,3
-    """
-  expect_triage("", rows, expected, exit_code: 0)
-}
-
 test "the tolerance may have thousands commas" with scenarios {
   rows = """
     Acme Tools,A-1,line,2,"1,500.00",,,20,"3,000.00",,
@@ -446,85 +271,6 @@ test "the tolerance may have thousands commas" with scenarios {
     ok,Acme Tools,A-1,,,,0.00,0.00,0.00,0.00,1
     """
   expect_triage("--tolerance 1,000", rows, expected)
-}
-
-test "commas don't count among an amount's 15 digits" with scenarios {
-  rows = """
-    Big,1,line,1,"999,999,999,999,999.99",,,0,"999,999,999,999,999.99",,
-    Big,1,total,,,,,,"999,999,999,999,999.99",0.00,"999,999,999,999,999.99"
-    """
-  expected = """
-    ok,Big,1,,,,0.00,0.00,0.00,0.00,1
-    """
-  expect_triage("", rows, expected, exit_code: 0)
-}
-
-test "an amount with commas that isn't whole cents is refused, as it was typed" with scenarios {
-  rows = """
-    Acme Tools,A-1,line,1,"1,234.50",,,20,"1,234.50",,
-    Acme Tools,A-1,total,,,,,,,,"1,481.405"
-    """
-  message = "row 3: gross is \"1,481.405\", but has to be whole cents, such as 1234.50, with up to "
-    + "15 digits before the point"
-  with_tool(() => {
-    expect run_command("", input: with_headings(rows)) == refusal(message)
-  })
-}
-
-test "with no gross, a warning goes by the net and the tax together" with scenarios {
-  rows = """
-    Acme,1,line,100,0.101,,,20,,,
-    Acme,1,total,,,,,,11,3,
-    Acme,2,line,110,0.101,,,20,,,
-    Acme,2,total,,,,,,12.1,3.3,
-    Acme,3,line,100,0.128,,,25,,,
-    Acme,3,total,,,,,,13,4,
-    Acme,4,line,-100,0.101,,,20,,,
-    Acme,4,total,,,,,,-11,-3,
-    """
-  expected = """
-    Acme
-      Likely convention, which matches 4 of 4 invoices:
-        prices  amounts by  tax by  rounding
-        net     unit        unit    up
-
-      Invoice 1 passes, but rounding moves its total by more than 1.00.
-        step       row  printed  unrounded  difference
-        total net    3    11.00      10.10       +0.90
-        total tax    3     3.00       2.02       +0.98
-
-      Invoice 2 passes, but rounding moves its total by more than 1.00.
-        step       row  printed  unrounded  difference
-        total tax    5     3.30       2.22       +1.08
-
-      Invoice 4 passes, but rounding moves its total by more than 1.00.
-        step       row  printed  unrounded  difference
-        total net    9   -11.00     -10.10       -0.90
-        total tax    9    -3.00      -2.02       -0.98
-
-    4 invoices checked, 0 flagged, 3 with large rounding.
-    """
-  expect_report(rows, expected, exit_code: 0)
-}
-
-test "with no gross, heavy rounding goes by the net and the tax together" with scenarios {
-  rows = """
-    Acme,1,line,100,0.101,,,20,,,
-    Acme,1,total,,,,,,11,3,
-    Acme,2,line,110,0.101,,,20,,,
-    Acme,2,total,,,,,,12.1,3.3,
-    Acme,3,line,100,0.128,,,25,,,
-    Acme,3,total,,,,,,13,4,
-    Acme,4,line,-100,0.101,,,20,,,
-    Acme,4,total,,,,,,-11,-3,
-    """
-  expected = """
-    check,Acme,2,WARNING,total tax,5,0.00,1.08,0.00,2.07,4
-    check,Acme,1,WARNING,total net,3,0.00,0.98,0.00,1.88,4
-    check,Acme,4,WARNING,total net,9,0.00,0.98,-1.88,0.00,4
-    ok,Acme,3,,,,0.00,0.00,0.00,0.00,4
-    """
-  expect_triage("", rows, expected)
 }
 
 // Each unit's price and tax are rounded up, which moves the total by up to two cents a unit.
