@@ -1,7 +1,6 @@
 // Thousands commas in a file's numbers. tolerance.tests has those in the tolerance.
-import server/scenarios { run_command }
-import ../samples { with_headings }
-import ./tool { expect_report, expect_triage, refusal, with_tool }
+import server/scenarios
+import ./tool { expect_refusal, expect_report, expect_triage }
 
 test "numbers may have thousands commas" with scenarios {
   rows = """
@@ -91,7 +90,14 @@ test "an amount with commas that isn't whole cents is refused, as it was typed" 
     """
   message = "row 3: gross is \"1,481.405\", but has to be whole cents, such as 1234.50, with up to "
     + "15 digits before the point"
-  with_tool(() => {
-    expect run_command("", input: with_headings(rows)) == refusal(message)
-  })
+  expect_refusal("", rows, message)
+}
+
+test "a quantity with a decimal comma is refused" with scenarios {
+  rows = """
+    Acme,1,line,"0,125",80,,,20,,,
+    Acme,1,total,,,,,,,,12
+    """
+  message = "row 2: quantity is \"0,125\", but has to be a number such as 3 or -0.125"
+  expect_refusal("", rows, message)
 }

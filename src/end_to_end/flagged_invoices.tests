@@ -184,3 +184,73 @@ test "if the lines print no amounts, the smallest differences decide" with scena
     """
   expect_report(rows, expected)
 }
+
+test "a disputed invoice is compared with a likely convention that it breaks" with scenarios {
+  rows = """
+    Tie,1,line,1,5,,,20,,,
+    Tie,1,total,,,,,,,,6
+    Tie,2,line,1,5,,,20,,,
+    Tie,2,total,,,,,,,,5
+    """
+  expected = """
+    Tie
+      300 conventions are equally likely, and each matches 1 of 2 invoices:
+        prices  amounts by  tax by  rounding
+        any     any         any     any
+
+      Invoice 1 is DISPUTED: only some of the likely conventions reproduce it.
+        Compared with: gross/tax-first prices, amounts by unit, tax by unit, half-up
+        Diverges at: total gross
+          step         row  printed  expected  difference
+          total gross    3     6.00      5.00       +1.00
+        The nearest conventions that reproduce it:
+          prices  amounts by  tax by  rounding
+          net     unit        unit    half-up
+
+      Invoice 2 is DISPUTED: only some of the likely conventions reproduce it.
+        Compared with: net prices, amounts by unit, tax by unit, half-up
+        Diverges at: total gross
+          step         row  printed  expected  difference
+          total gross    5     5.00      6.00       -1.00
+        The nearest conventions that reproduce it:
+          prices                            amounts by  tax by  rounding
+          gross/tax-first, gross/net-first  unit        unit    half-up
+
+    2 invoices checked, 2 flagged.
+    """
+  expect_report(rows, expected)
+}
+
+test "a summary row for a rate that no line has is expected to be zero" with scenarios {
+  rows = """
+    Alp,1,line,1,100,,,7.7,100,,
+    Alp,1,total,,,,,,100,7.7,107.7
+    Alp,2,line,2,100,,,7.7,200,,
+    Alp,2,subtotal,,,,,,210,,
+    Alp,2,discount,,,10,21,,,,
+    Alp,2,rate,,,,,2.5,,1,
+    Alp,2,rate,,,,,7.7,,14.55,
+    Alp,2,total,,,,,,189,15.55,204.55
+    """
+  expected = """
+    Alp
+      100 conventions are equally likely, and each matches 1 of 2 invoices:
+        prices  amounts by  tax by  rounding
+        net     any         any     any
+
+      Invoice 2 is UNEXPLAINED: no convention reproduces it.
+        Compared with: net prices, amounts by unit, tax by unit, half-up
+        Diverges at: subtotal net
+          step              row  printed  expected  difference
+          subtotal net        5   210.00    200.00      +10.00
+          invoice discount    6    21.00     20.00       +1.00
+          tax at 2.5%         7     1.00      0.00       +1.00
+          tax at 7.7%         8    14.55     13.86       +0.69
+          total net           9   189.00    180.00       +9.00
+          total tax           9    15.55     13.86       +1.69
+          total gross         9   204.55    193.86      +10.69
+
+    2 invoices checked, 1 flagged (1 unexplained).
+    """
+  expect_report(rows, expected)
+}

@@ -154,3 +154,25 @@ test "with no gross, heavy rounding goes by the net and the tax together" with s
     """
   expect_triage("", no_gross, expected)
 }
+
+test "a flagged invoice gets no warning, so one cent can hide large rounding" with scenarios {
+  rows = """
+    Pins,1,line,10000,0.001,,,0,100.01,,
+    Pins,1,total,,,,,,100.01,,100.01
+    """
+  expected = """
+    Pins
+      No likely convention, since none matches any invoice.
+
+      Invoice 1 is UNEXPLAINED: no convention reproduces it.
+        Compared with: net prices, amounts by unit, tax by unit, up
+        Diverges at: line 1 net
+          step         row  printed  expected  difference
+          line 1 net     2   100.01    100.00       +0.01
+          total net      3   100.01    100.00       +0.01
+          total gross    3   100.01    100.00       +0.01
+
+    1 invoice checked, 1 flagged (1 unexplained).
+    """
+  expect_report(rows, expected)
+}

@@ -127,3 +127,26 @@ test "a name can't forge a line of the report or move the cursor" with scenarios
     expect output.starts_with("A\u{fffd}B\n") and output.contains("Invoice \u{fffd}[2J is")
   })
 }
+
+test "an iota subscript counts as a letter, and so does a letter with a stroke" with scenarios {
+  rows = """
+    Θρᾴκη,1,line,1,5,,,20,,,
+    Θρᾴκη,1,total,,,,,,,,6
+    ΘΡΑΙΚΗ,2,line,1,5,,,20,,,
+    ΘΡΑΙΚΗ,2,total,,,,,,,,6
+    Θράκη,3,line,1,5,,,20,,,
+    Θράκη,3,total,,,,,,,,6
+    Søren,4,line,1,5,,,20,,,
+    Søren,4,total,,,,,,,,6
+    Soren,5,line,1,5,,,20,,,
+    Soren,5,total,,,,,,,,6
+    """
+  expected = """
+    ok,Θρᾴκη,1,,,,0.00,0.00,0.00,0.00,2
+    ok,Θρᾴκη,2,,,,0.00,0.00,0.00,0.00,2
+    ok,Θράκη,3,,,,0.00,0.00,0.00,0.00,1
+    ok,Søren,4,,,,0.00,0.00,0.00,0.00,1
+    ok,Soren,5,,,,0.00,0.00,0.00,0.00,1
+    """
+  expect_triage("", rows, expected, exit_code: 0)
+}

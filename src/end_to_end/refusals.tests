@@ -1,6 +1,6 @@
 // Files that are refused. commas.tests and tolerance.tests have the refusals for their subjects.
 import server/scenarios { run_command, write_file }
-import ./tool { one_line, refusal, with_tool }
+import ./tool { expect_refusal, one_line, refusal, with_tool }
 
 test "input that can't be checked in full gives a reason, and no report" with scenarios {
   with_tool(() => {
@@ -54,4 +54,22 @@ test "ditto marks don't make an invoice vanish" with scenarios {
     write_file("in.csv", each(in_descriptions, in_last_column))
     expect run_command(each("in.csv", "--triage in.csv")) == refusal(message)
   })
+}
+
+test "a total row can't have a percentage, even of zero" with scenarios {
+  rows = """
+    Acme,1,line,1,100,0,,20,,,
+    Acme,1,total,,,0,,,,,120
+    """
+  expect_refusal("", rows, "row 3: a total row can't have discount_percent")
+}
+
+test "an invoice that's entered twice is refused" with scenarios {
+  rows = """
+    Acme,1,line,1,5,,,20,,,
+    Acme,1,total,,,,,,,,6
+    Acme,1,line,1,5,,,20,,,
+    Acme,1,total,,,,,,,,6
+    """
+  expect_refusal("--triage", rows, "row 5: this invoice already has this total row")
 }

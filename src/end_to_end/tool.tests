@@ -35,3 +35,10 @@ pub fn expect_triage(options: Str, rows: Str, expected: Str, exit_code: u8 = 1) 
       == CommandResult { exit_code, stdout: triage_output(expected) }
   })
 }
+
+pub fn expect_refusal(options: Str, rows: Str, message: Str) {
+  with_tool(() => {
+    write_file("in.csv", with_headings(rows))
+    expect run_command("{options} in.csv") == refusal(message)
+  })
+}

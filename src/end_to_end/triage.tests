@@ -153,3 +153,24 @@ test "the triage quotes names, and measures lines, credits and totals with no gr
     """
   expect_triage("--tolerance 0.1", rows, expected)
 }
+
+test "the triage reads a spreadsheet's untidy export, and keeps a name that starts with ="
+    with scenarios {
+  exported = """
+    \u{feff}Date, Supplier ,INVOICE,Kind,Unit Price,Quantity,Tax Rate,Gross,
+    1 May,Oak,1,Total,,,,12.00,
+    ,,,,,,,,
+    2 May,=Elm,7,LINE, 5.00 ,3,5%,,
+    1 May,Oak,1,line,10.00,1,20 %,,
+    March,,,,,,,,
+    2 May,=Elm,7,total,,,,16.75,
+    """
+  expected = """
+    query,=Elm,7,UNEXPLAINED,total gross,7,1.00,1.00,1.00,1.00,0
+    ok,Oak,1,,,,0.00,0.00,0.00,0.00,1
+    """
+  with_tool(() => {
+    expect run_command("--triage", input: "{exported}\n".replace("\n", "\r\n"))
+      == CommandResult { exit_code: 1, stdout: triage_output(expected) }
+  })
+}
