@@ -1,9 +1,7 @@
 // Puts the spreadsheet's rows together as each supplier's invoices.
 import unicode
-import ./invoice { Discount, Figure, Invoice, Line, Money, Part, Printed, Step, Terms }
+import ./invoice { Discount, Figure, Invoice, Line, Money, Part, Printed, Step, Supplier, Terms }
 import ./sheet { Column, Row }
-
-pub data Supplier { name: Text, invoices: List<Invoice> }
 
 type Kind = line | subtotal | discount | rate | total
 

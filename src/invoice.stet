@@ -49,6 +49,17 @@ pub type Figure = discount | net | tax | gross
 // One amount in an invoice's working, such as the second line's tax.
 pub data Step { part: Part, figure: Figure }
 
+// Returns what the report and the triage call this step.
+pub fn Step.label(self) -> Text {
+  match @part {
+    :line(index) => "line {index + 1} {@figure.name}"
+    :subtotal => "subtotal {@figure.name}"
+    :discount => "invoice discount"
+    :rate(rate) => "{@figure.name} at {rate.text().without_trailing_zeros()}%"
+    :total => "total {@figure.name}"
+  }
+}
+
 // `row` is where the amount is in the bookkeeper's spreadsheet.
 pub data Printed { step: Step, amount: Money, row: Size }
 
@@ -63,6 +74,8 @@ pub fn Invoice.find_total(self, figure: Figure) -> Size? {
 
   @printed.find_where(printed => printed.step == Step { part: :total, figure })
 }
+
+pub data Supplier { name: Text, invoices: List<Invoice> }
 
 test "a number is plain digits, with an optional sign and fraction" {
   expect is_number(each("0", "-3", "0.0000166667", "007.50"))

@@ -7,7 +7,7 @@ import csv
 import io
 import system
 import ./books
-import ./invoice { Cents }
+import ./invoice { Cents, Supplier }
 import ./measure { Tolerance }
 import ./report
 import ./sheet
@@ -38,7 +38,7 @@ fn read_tolerance(typed: Str?) -> Tolerance {
   }
 }
 
-fn read_suppliers(file: cli.File?) -> List<books.Supplier> {
+fn read_suppliers(file: cli.File?) -> List<Supplier> {
   claim if succeeds {
     result.size > 0 and any books.read(contents) returned all_read {
       result == all_read and any io.Reader.read_all returned input { contents.bytes == input }

@@ -2,9 +2,8 @@
 // amounts from Python and its list of conventions from the program, and shares no other code.
 import printf
 import ./arithmetic { Arithmetic }
-import ./books { Supplier }
 import ./convention { Convention }
-import ./invoice { Cents, Figure, Invoice, Money, Printed, Step }
+import ./invoice { Cents, Figure, Invoice, Money, Printed, Step, Supplier }
 
 // Conventions are named by their index here, which is in the order that settles ties.
 const conventions = convention.all()

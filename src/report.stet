@@ -1,13 +1,11 @@
 // Investigates each supplier, and writes up what was found.
 import printf
 import unicode
-import ./arithmetic
-import ./books { Supplier }
 import ./convention { Convention }
 import ./evidence
-import ./invoice { Cents, Step }
+import ./invoice { Cents, Supplier }
 import ./listing
-import ./trial { Difference, Trial }
+import ./trial { Difference, Trial, are_trials_of, try_invoices }
 import ./verdict { Reason, Verdict, is_warning_due, reason_due }
 import ./warning
 
@@ -21,12 +19,6 @@ pub data Finding {
 }
 
 pub data Report { text: Text, flag_count: Int, findings: ProofOnly<List<Finding>> }
-pub data CannotRecompute { message: Text }
-
-pub spec fn are_trials_of(trials: [Trial], supplier: Supplier) -> Bool {
-  trials.size == supplier.invoices.size
-    and every index, tried in trials { tried.invoice == supplier.invoices[index] }
-}
 
 // It has each flag or warning that's due to one of this supplier's invoices, and no other.
 spec fn is_finding_for(finding: Finding, supplier: Supplier) -> Bool {
@@ -176,19 +168,6 @@ fn examine(supplier: Supplier) -> Finding {
   }
 }
 
-pub fn try_invoices(supplier: Supplier) -> List<Trial> {
-  claim if succeeds { are_trials_of(result, supplier) }
-
-  supplier.invoices.map(entry => Trial.run(entry) catch e {
-    why = match e {
-      arithmetic.TooLarge(_) => "an amount has more than 15 digits before the point"
-      trial.WrongAnswer(_) => "the answer from Python is incomplete"
-    }
-
-    fail CannotRecompute { message: "invoice {entry.number} from {supplier.name}: {why}" }
-  })
-}
-
 fn likely_section(trials: [Trial], likely: [Convention]) -> Text {
   first = likely.first() else return "No likely convention, since none matches any invoice.\n"
   share = "{verdict.score(trials, first)} of {trials.size.with_noun("invoice", "invoices")}"
@@ -213,7 +192,7 @@ fn flag_section(tried: Trial, why: Reason, likely: [Convention]) -> Text {
 
   found = evidence.gather(tried, likely)
   var details = "Compared with: {summary(found.compared_with)}\n"
-  details.add("Diverges at: {step_name(found.differences[0].printed.step)}\n")
+  details.add("Diverges at: {found.differences[0].printed.step.label()}\n")
   details.add(indented(difference_table(found.differences, "expected")))
   if not found.alternatives.is_empty() {
     details.add("The nearest conventions that reproduce it:\n")
@@ -240,21 +219,11 @@ fn summary(how: Convention) -> Text {
     + how.rounding.label
 }
 
-pub fn step_name(step: Step) -> Text {
-  match step.part {
-    :line(index) => "line {index + 1} {step.figure.name}"
-    :subtotal => "subtotal {step.figure.name}"
-    :discount => "invoice discount"
-    :rate(rate) => "{step.figure.name} at {rate.text().without_trailing_zeros()}%"
-    :total => "total {step.figure.name}"
-  }
-}
-
 fn difference_table(differences: [Difference], expected_heading: Str) -> Text {
   var rows: List<List<Text>> = [["step", "row", "printed", expected_heading, "difference"]]
   for difference in differences {
     rows.push([
-      step_name(difference.printed.step),
+      difference.printed.step.label(),
       "{difference.printed.row}",
       "{difference.printed.amount}",
       "{difference.expected}",

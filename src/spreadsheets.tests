@@ -1,10 +1,9 @@
 // Draws a bookkeeper's spreadsheet at random, along with the invoices that it stands for.
 import random { Rng }
 import ./arithmetic { Arithmetic }
-import ./books { Supplier }
 import ./convention { Convention }
 import ./invoice {
-  DiscountPercent, Figure, Invoice, Line, Money, Part, Percent, Printed, Step, Terms,
+  DiscountPercent, Figure, Invoice, Line, Money, Part, Percent, Printed, Step, Supplier, Terms,
 }
 
 type Content = line(Line) | subtotal | discount(DiscountPercent) | rate(Percent) | total

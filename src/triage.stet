@@ -1,11 +1,9 @@
 // Gives each invoice a row that says what to do about it, and puts the worst first.
-import ./books { Supplier }
 import ./convention { Convention }
 import ./evidence
-import ./invoice { Printed }
+import ./invoice { Printed, Supplier }
 import ./measure { Action, Assessment, Tolerance, assess }
-import ./report { are_trials_of }
-import ./trial { Difference, Trial }
+import ./trial { Difference, Trial, are_trials_of, try_invoices }
 import ./verdict { Reason, is_likely, is_warning_due, reason_due, reproduced }
 import ./yardstick { is_yardstick, yardsticks }
 
@@ -111,7 +109,7 @@ pub fn sort_out(suppliers: [Supplier], tolerance: Tolerance) -> Triage {
 fn batch_for(supplier: Supplier, tolerance: Tolerance) -> Batch {
   claim if succeeds { is_batch_for(result, supplier, tolerance) }
 
-  trials = report.try_invoices(supplier)
+  trials = try_invoices(supplier)
   found = verdict.judge(trials)
   matched = if found.likely.first() is some(how) { verdict.score(trials, how) } else { 0 }
   rows = List.filled_by(trials.size, index => {

@@ -1,7 +1,6 @@
 // Writes the triage's rows as CSV.
 import printf
 import ./measure { Assessment }
-import ./report { step_name }
 import ./triage { Notice, Row }
 
 const heading =
@@ -24,8 +23,8 @@ fn line_for(row: Row) -> Text {
 // Returns the flag, the step and the row.
 fn notice_cells(notice: Notice) -> Text {
   match notice {
-    :flag(why, first) => "{why.name.upper_ascii()},{step_name(first.step)},{first.row}"
-    :warning(first) => "WARNING,{step_name(first.step)},{first.row}"
+    :flag(why, first) => "{why.name.upper_ascii()},{first.step.label()},{first.row}"
+    :warning(first) => "WARNING,{first.step.label()},{first.row}"
     :nothing => ",,"
   }
 }

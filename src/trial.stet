@@ -1,7 +1,7 @@
 // An invoice that has been recomputed under every convention, and how it compares with each.
 import ./arithmetic { Arithmetic }
 import ./convention { Convention, Prices }
-import ./invoice { Cents, Figure, Invoice, Money, Part, Printed }
+import ./invoice { Cents, Figure, Invoice, Money, Part, Printed, Supplier }
 
 // `expected` has what each convention would print, in the order of `invoice.printed`.
 pub type Trial {
@@ -47,6 +47,26 @@ pub fn Trial.run(take invoice: Invoice) -> Trial {
   for index, how in conventions { expected[how] = answers[index] }
 
   Trial { invoice, expected }
+}
+
+pub data CannotRecompute { message: Text }
+
+pub spec fn are_trials_of(trials: [Trial], supplier: Supplier) -> Bool {
+  trials.size == supplier.invoices.size
+    and every index, tried in trials { tried.invoice == supplier.invoices[index] }
+}
+
+pub fn try_invoices(supplier: Supplier) -> List<Trial> {
+  claim if succeeds { are_trials_of(result, supplier) }
+
+  supplier.invoices.map(entry => Trial.run(entry) catch e {
+    why = match e {
+      arithmetic.TooLarge(_) => "an amount has more than 15 digits before the point"
+      WrongAnswer(_) => "the answer from Python is incomplete"
+    }
+
+    fail CannotRecompute { message: "invoice {entry.number} from {supplier.name}: {why}" }
+  })
 }
 
 pub spec fn Trial.is_reproduced_by(self, how: Convention) -> Bool {

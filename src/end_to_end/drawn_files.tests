@@ -1,8 +1,8 @@
 // Compares the tool with plain_report.tests, on files that are drawn at random.
 import random
 import server/scenarios { CommandResult, run_command }
-import ../books { Supplier }
-import ../invoice { Cents }
+import ../books
+import ../invoice { Cents, Supplier }
 import ../plain_report
 import ../samples { with_headings }
 import ../spreadsheets
