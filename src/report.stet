@@ -2,20 +2,21 @@
 import printf
 import unicode
 import ./convention { Convention }
-import ./evidence
+import ./evidence { Evidence }
 import ./invoice { Cents, Supplier }
 import ./listing
 import ./trial { Difference, Trial, are_trials_of, try_invoices }
-import ./verdict { Reason, Verdict, is_warning_due, reason_due }
+import ./verdict { Outcome, Reason, is_outcome_due }
 import ./warning
+
+// One invoice's part of the report. Its text is empty if its outcome is clear.
+pub data Entry { outcome: Outcome, text: Text }
 
 // One supplier's part of the report.
 pub data Finding {
   trials: ProofOnly<List<Trial>>,  // These are large, so only proofs keep them.
-  reasons: List<Reason?>,
-  warnings: List<List<Difference>>,
-  opening: Text,        // its name, and its likely conventions
-  notices: List<Text>,  // one for each invoice: its flag, its warning or nothing
+  opening: Text,                   // its name, and its likely conventions
+  entries: List<Entry>,            // one for each invoice
 }
 
 pub data Report { text: Text, flag_count: Int, findings: ProofOnly<List<Finding>> }
@@ -25,31 +26,24 @@ spec fn is_finding_for(finding: Finding, supplier: Supplier) -> Bool {
   opaque
   are_trials_of(finding.trials, supplier)
     and finding.opening.starts_with("{printf.replace_control_chars(supplier.name)}\n")
-    and finding.reasons.size == finding.trials.size
-    and finding.warnings.size == finding.trials.size
-    and finding.notices.size == finding.trials.size
-    and every index, tried in finding.trials {
-      finding.reasons[index] == reason_due(finding.trials, tried)
-        and finding.warnings[index].is_empty() == not is_warning_due(finding.trials, tried)
-        and if finding.reasons[index] is some(why) {
-          is_flag_for(finding.notices[index], tried.invoice.number, why)
-        } else {
-          is_warning_for(finding.notices[index], tried.invoice.number, finding.warnings[index])
-        }
+    and finding.entries.size == finding.trials.size
+    and every index, entry in finding.entries {
+      is_outcome_due(entry.outcome, finding.trials, finding.trials[index])
+        and is_text_for(entry.text, finding.trials[index].invoice.number, entry.outcome)
     }
 }
 
-spec fn is_flag_for(text: Str, number: Str, why: Reason) -> Bool {
-  text.starts_with("\n  Invoice {printf.replace_control_chars(number)} {headline(why)}\n")
-}
-
-spec fn is_warning_for(text: Str, number: Str, amounts: [Difference]) -> Bool {
-  if amounts.is_empty() { return text.is_empty() }
-  text.starts_with("\n  Invoice {printf.replace_control_chars(number)} {warning_headline}\n")
+spec fn is_text_for(text: Str, number: Str, outcome: Outcome) -> Bool {
+  shown = printf.replace_control_chars(number)
+  match outcome {
+    :flagged(why, _) => text.starts_with("\n  Invoice {shown} {headline(why)}\n")
+    :warned(_) => text.starts_with("\n  Invoice {shown} {warning_headline}\n")
+    :clear => text.is_empty()
+  }
 }
 
 spec fn section_of(finding: Finding) -> [u8] {
-  finding.opening.bytes + finding.notices.flat_map(notice => notice.bytes) + ['\n']
+  finding.opening.bytes + finding.entries.flat_map(entry => entry.text.bytes) + ['\n']
 }
 
 // It has every supplier's findings, and its count is 0 exactly when no flag is due.
@@ -58,7 +52,7 @@ pub spec fn is_report_on(report: Report, suppliers: [Supplier]) -> Bool {
     and (every index, supplier in suppliers { is_finding_for(report.findings[index], supplier) })
     and report.text.bytes.starts_with(report.findings.flat_map(section_of))
     and (report.flag_count == 0) == every finding in report.findings {
-      every reason in finding.reasons { reason is none }
+      every entry in finding.entries { entry.outcome is not :flagged(_, _) }
     }
 }
 
@@ -80,7 +74,7 @@ pub fn investigate(suppliers: [Supplier]) -> Report {
 
   var text = ""
   for finding in findings { text.add(section(finding)) }
-  flag_count = all_reasons(findings).count(reason => reason is not none)
+  flag_count = flag_reasons(findings).size
   Report { text: text + closing_line(findings), flag_count, findings: proof_only(findings) }
 }
 
@@ -102,11 +96,11 @@ pub proof fn unexplained_invoice_is_reported(
   claim report.text.contains("\n  Invoice {number} is UNEXPLAINED")
 
   finding = report.findings[supplier]
-  prove finding.reasons[entry] == :unexplained
+  prove finding.entries[entry].outcome is :flagged(:unexplained, _)
   flag = "\n  Invoice {number} is UNEXPLAINED".bytes
   heading = "\n  Invoice {number} {headline(:unexplained)}\n".bytes
   prove heading.starts_with(flag)
-  joining_keeps(finding.notices, notice => notice.bytes, entry, flag)
+  joining_keeps(finding.entries, written => written.text.bytes, entry, flag)
   joining_keeps(report.findings, section_of, supplier, flag)
 }
 
@@ -121,25 +115,26 @@ fn section(finding: Finding) -> Text {
   claim result == section_of(finding)
 
   var text = finding.opening
-  for notice in finding.notices { text.add(notice) }
+  for entry in finding.entries { text.add(entry.text) }
   text + "\n"
 }
 
-fn all_reasons(findings: [Finding]) -> List<Reason?> {
-  claim (result.count(reason => reason is not none) == 0) == every finding in findings {
-    every reason in finding.reasons { reason is none }
+// Returns a reason for each invoice that's flagged.
+fn flag_reasons(findings: [Finding]) -> List<Reason> {
+  claim result.is_empty() == every finding in findings {
+    every entry in finding.entries { entry.outcome is not :flagged(_, _) }
   }
 
-  findings.flat_map(finding => finding.reasons)
+  findings.flat_map(finding => finding.entries.filter_map(entry => entry.outcome.reason()))
 }
 
 fn closing_line(findings: [Finding]) -> Text {
-  reasons = all_reasons(findings)
-  flag_count = reasons.count(reason => reason is not none)
-  var text = "{reasons.size.with_noun("invoice", "invoices")} checked, {flag_count} flagged"
-  unexplained = reasons.count(reason => reason == :unexplained)
+  checked = findings.sum(finding => finding.entries.size)
+  reasons = flag_reasons(findings)
+  var text = "{checked.with_noun("invoice", "invoices")} checked, {reasons.size} flagged"
+  unexplained = reasons.count(reason => reason is :unexplained)
   if unexplained > 0 { text.add(" ({unexplained} unexplained)") }
-  warned = findings.sum(finding => finding.warnings.count(amounts => not amounts.is_empty()))
+  warned = findings.sum(finding => finding.entries.count(entry => entry.outcome is :warned(_)))
   if warned > 0 { text.add(", {warned} with large rounding") }
   "{text}.\n"
 }
@@ -147,10 +142,12 @@ fn closing_line(findings: [Finding]) -> Text {
 fn examine(supplier: Supplier) -> Finding {
   claim if succeeds { is_finding_for(result, supplier) }
 
-  // A flagged invoice's candidates come from the likely conventions of its own supplier.
+  // Each outcome, with its evidence, is the one that was judged from this supplier's own trials.
   claim before verdict.judge(judged) { are_trials_of(judged, supplier) }
-  claim before evidence.gather(_, likely) {
-    any verdict.judge(_) returned decided { decided.likely == likely }
+  claim if succeeds {
+    any verdict.judge(_) returned decided {
+      every index, entry in result.entries { entry.outcome == decided.outcomes[index] }
+    }
   }
 
   trials = try_invoices(supplier)
@@ -158,12 +155,9 @@ fn examine(supplier: Supplier) -> Finding {
   name = printf.replace_control_chars(supplier.name)
   Finding {
     trials: proof_only(trials),
-    reasons: found.reasons,
-    warnings: found.warnings,
     opening: "{name}\n{indented(likely_section(trials, found.likely))}",
-    notices: List.filled_by(trials.size, index => match found.reasons[index] {
-      some(why) => flag_section(trials[index], why, found.likely)
-      none => warning_section(trials[index].invoice.number, found.warnings[index])
+    entries: List.filled_by(trials.size, index => {
+      entry_for(trials[index].invoice.number, found.outcomes[index])
     }),
   }
 }
@@ -186,32 +180,33 @@ table headline(reason: Reason) -> Str {
   :disputed    => "is DISPUTED: only some of the likely conventions reproduce it."
 }
 
-fn flag_section(tried: Trial, why: Reason, likely: [Convention]) -> Text {
-  claim is_flag_for(result, tried.invoice.number, why)
-  claim before evidence.gather(compared, _) { compared.invoice == tried.invoice }
-
-  found = evidence.gather(tried, likely)
-  var details = "Compared with: {summary(found.compared_with)}\n"
-  details.add("Diverges at: {found.differences[0].printed.step.label()}\n")
-  details.add(indented(difference_table(found.differences, "expected")))
-  if not found.alternatives.is_empty() {
-    details.add("The nearest conventions that reproduce it:\n")
-    details.add(indented(listing.table_of(found.alternatives)))
-  }
-
-  number = printf.replace_control_chars(tried.invoice.number)
-  "\n  Invoice {number} {headline(why)}\n{indented(indented(details))}"
-}
-
 const warning_headline = "passes, but rounding moves its total by more than {warning.limit}."
 
-// Returns an empty text if there are no amounts to warn of.
-fn warning_section(number: Str, amounts: [Difference]) -> Text {
-  claim is_warning_for(result, number, amounts)
+fn entry_for(number: Str, outcome: Outcome) -> Entry {
+  claim result.outcome == outcome and is_text_for(result.text, number, outcome)
 
-  if amounts.is_empty() { return "" }
-  details = indented(indented(difference_table(amounts, "unrounded")))
-  "\n  Invoice {printf.replace_control_chars(number)} {warning_headline}\n{details}"
+  heading = "\n  Invoice {printf.replace_control_chars(number)}"
+  text = match outcome {
+    :flagged(why, shown) => "{heading} {headline(why)}\n{indented(indented(details(shown)))}"
+    :warned(amounts) => {
+      "{heading} {warning_headline}\n{indented(indented(difference_table(amounts, "unrounded")))}"
+    }
+    :clear => ""
+  }
+
+  Entry { outcome, text }
+}
+
+fn details(shown: Evidence) -> Text {
+  var text = "Compared with: {summary(shown.compared_with)}\n"
+  text.add("Diverges at: {shown.differences[0].printed.step.label()}\n")
+  text.add(indented(difference_table(shown.differences, "expected")))
+  if not shown.alternatives.is_empty() {
+    text.add("The nearest conventions that reproduce it:\n")
+    text.add(indented(listing.table_of(shown.alternatives)))
+  }
+
+  text
 }
 
 fn summary(how: Convention) -> Text {

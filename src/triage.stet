@@ -1,19 +1,15 @@
 // Gives each invoice a row that says what to do about it, and puts the worst first.
 import ./convention { Convention }
-import ./evidence
-import ./invoice { Printed, Supplier }
+import ./invoice { Supplier }
 import ./measure { Action, Assessment, Tolerance, assess }
-import ./trial { Difference, Trial, are_trials_of, try_invoices }
-import ./verdict { Reason, is_likely, is_warning_due, reason_due, reproduced }
+import ./trial { Trial, are_trials_of, try_invoices }
+import ./verdict { Outcome, is_likely, is_outcome_due, reproduced }
 import ./yardstick { is_yardstick, yardsticks }
-
-// What the report says about an invoice, with the first amount in its table.
-pub type Notice = flag(Reason, Printed) | warning(Printed) | nothing
 
 pub data Row {
   supplier: Text,
   number: Text,
-  notice: Notice,
+  outcome: Outcome,
   assessment: Assessment,
   evidence: Int,  // how many of the supplier's invoices a likely convention matches
 }
@@ -27,15 +23,6 @@ pub data Batch {
 
 pub data Triage { rows: List<Row>, batches: ProofOnly<List<Batch>> }
 
-// The report is proved to follow the same two rules, and neither knows of the tolerance.
-spec fn is_notice_due(notice: Notice, trials: [Trial], tried: Trial) -> Bool {
-  match notice {
-    :flag(why, _) => reason_due(trials, tried) == why
-    :warning(_) => reason_due(trials, tried) is none and is_warning_due(trials, tried)
-    :nothing => reason_due(trials, tried) is none and not is_warning_due(trials, tried)
-  }
-}
-
 // Nothing is written off if any amount is over the tolerance by any yardstick.
 spec fn is_safe(action: Action, tried: Trial, likely: [Convention], tolerance: Tolerance) -> Bool {
   opaque
@@ -47,7 +34,8 @@ spec fn is_safe(action: Action, tried: Trial, likely: [Convention], tolerance: T
   }
 }
 
-// It has each invoice's flag or warning and its assessment, in one row for each.
+// It has each invoice's outcome and its assessment, in one row for each. The outcome follows the
+// same rule as in the report, which doesn't know of the tolerance.
 spec fn is_batch_for(batch: Batch, supplier: Supplier, tolerance: Tolerance) -> Bool {
   opaque
   are_trials_of(batch.trials, supplier)
@@ -56,7 +44,7 @@ spec fn is_batch_for(batch: Batch, supplier: Supplier, tolerance: Tolerance) -> 
     and every index, row in batch.rows {
       row.supplier == supplier.name
         and row.number == supplier.invoices[index].number
-        and is_notice_due(row.notice, batch.trials, batch.trials[index])
+        and is_outcome_due(row.outcome, batch.trials, batch.trials[index])
         and row.assessment == assessment_for(batch.trials[index], batch.likely, tolerance)
         and is_safe(row.assessment.action, batch.trials[index], batch.likely, tolerance)
         and (batch.likely.size > 0 or row.evidence == 0)
@@ -117,7 +105,7 @@ fn batch_for(supplier: Supplier, tolerance: Tolerance) -> Batch {
     Row {
       supplier: supplier.name,
       number: tried.invoice.number,
-      notice: notice_for(tried, found.likely, found.reasons[index], found.warnings[index]),
+      outcome: found.outcomes[index],
       assessment: assessment_for(tried, found.likely, tolerance),
       evidence: matched,
     }
@@ -142,12 +130,4 @@ fn assessment_for(tried: Trial, likely: [Convention], tolerance: Tolerance) -> A
 
   prove every how in likely { is_yardstick(tried, likely, how) }
   assess(tried, yardsticks(tried, likely), tolerance)
-}
-
-fn notice_for(tried: Trial, likely: [Convention], reason: Reason?, warned: [Difference]) -> Notice {
-  if reason is some(why) {
-    return :flag(why, evidence.gather(tried, likely).differences[0].printed)
-  }
-
-  if warned.first() is some(first) { :warning(first.printed) } else { :nothing }
 }

@@ -41,7 +41,14 @@ test "the tolerance changes the action, and never the flag or the warning" {
   invoices = [pins(:net, 100).invoice, pins(:net, 77).invoice]
   rows = sort_out([Supplier { name: "A", invoices }, supplier("B", [0.86, 0.86])], tolerance).rows
   expect rows.map(row => row.assessment.action) == actions
-  expect rows.map(row => row.notice).has(:flag(:unexplained, invoices[1].printed[0]))
-  expect rows.map(row => row.notice).has(:warning(invoices[0].printed[0]))
-  expect rows[2..].all(row => row.notice is :nothing and row.evidence == 2)
+  expect rows.any(row => {
+    row.outcome is :flagged(:unexplained, shown)
+      and shown.differences[0].printed == invoices[1].printed[0]
+  })
+
+  expect rows.any(row => {
+    row.outcome is :warned(amounts) and amounts[0].printed == invoices[0].printed[0]
+  })
+
+  expect rows[2..].all(row => row.outcome is :clear and row.evidence == 2)
 }

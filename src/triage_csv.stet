@@ -1,7 +1,8 @@
 // Writes the triage's rows as CSV.
 import printf
 import ./measure { Assessment }
-import ./triage { Notice, Row }
+import ./triage { Row }
+import ./verdict { Outcome }
 
 const heading =
   "action,supplier,invoice,flag,step,row,gap_min,gap_max,overcharge_min,overcharge_max,evidence\n"
@@ -16,17 +17,19 @@ pub fn text_of(rows: [Row]) -> Text {
 
 fn line_for(row: Row) -> Text {
   Assessment { action, gap, overcharge } = row.assessment
-  "{action.name},{name_cell(row.supplier)},{name_cell(row.number)},{notice_cells(row.notice)},"
+  "{action.name},{name_cell(row.supplier)},{name_cell(row.number)},{outcome_cells(row.outcome)},"
     + "{gap.least},{gap.greatest},{overcharge.least},{overcharge.greatest},{row.evidence}\n"
 }
 
-// Returns the flag, the step and the row.
-fn notice_cells(notice: Notice) -> Text {
-  match notice {
-    :flag(why, first) => "{why.name.upper_ascii()},{first.step.label()},{first.row}"
-    :warning(first) => "WARNING,{first.step.label()},{first.row}"
-    :nothing => ",,"
+// Returns the flag, and the step and the row of the first amount in the report's table.
+fn outcome_cells(outcome: Outcome) -> Text {
+  (flag, first) = match outcome {
+    :flagged(why, shown) => (why.name.upper_ascii(), shown.differences[0].printed)
+    :warned(amounts) => (Text("WARNING"), amounts[0].printed)
+    :clear => return ",,"
   }
+
+  "{flag},{first.step.label()},{first.row}"
 }
 
 // Only a name can have a comma or a quote. The csv library would also quote one that starts with a

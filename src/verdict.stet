@@ -1,6 +1,7 @@
 // Decides which conventions a supplier is likely to follow, and which of its invoices to flag or
 // warn of.
 import ./convention { Convention, is_listed_before }
+import ./evidence { Evidence }
 import ./trial { Difference, Trial }
 import ./warning { has_large_rounding, large_differences }
 
@@ -72,82 +73,99 @@ spec fn is_first_likely(trials: [Trial], how: Convention) -> Bool {
   }
 }
 
-pub spec fn is_warning_due(trials: [Trial], trial: Trial) -> Bool {
+spec fn is_warning_due(trials: [Trial], trial: Trial) -> Bool {
   opaque
   reason_due(trials, trial) is none and any how: Convention {
     is_first_likely(trials, how) and has_large_rounding(trial, how.prices)
   }
 }
 
-// Returns the amounts to warn of. A flagged invoice has none.
-fn warning_for(trial: Trial, reason: Reason?, likely: [Convention]) -> List<Difference> {
-  if reason is not none { return [] }
-  first = likely.min_by(how => how.sort_key())
-    else panic("an invoice only passes if some convention is likely")
-  large_differences(trial, first.prices)
+// What the report and the triage both say about an invoice. It's never both flagged and warned of.
+pub type Outcome =
+  | flagged(Reason, Evidence)
+  | warned(List<Difference>)  // It passes, but these amounts show large rounding.
+  | clear
+
+pub fn Outcome.reason(self) -> Reason? {
+  if self is :flagged(why, _) { why } else { none }
 }
 
-pub data Verdict {
-  likely: List<Convention>,
-  reasons: List<Reason?>,  // one for each trial, which is none if that invoice isn't flagged
-  warnings: List<List<Difference>>,  // one for each trial, which is empty if there's no warning
+// The invoice has the flag or the warning that's due to it, and no other.
+pub spec fn is_outcome_due(outcome: Outcome, trials: [Trial], trial: Trial) -> Bool {
+  match outcome {
+    :flagged(why, _) => reason_due(trials, trial) == why
+    :warned(amounts) => {
+      reason_due(trials, trial) is none and is_warning_due(trials, trial) and amounts.size > 0
+    }
+    :clear => reason_due(trials, trial) is none and not is_warning_due(trials, trial)
+  }
 }
+
+fn outcome_for(trial: Trial, likely: [Convention]) -> Outcome {
+  if reason_to_flag(trial, likely) is some(why) {
+    return :flagged(why, evidence.gather(trial, likely))
+  }
+
+  first = likely.min_by(how => how.sort_key())
+    else panic("an invoice only passes if some convention is likely")
+  amounts = large_differences(trial, first.prices)
+  if amounts.is_empty() { :clear } else { :warned(amounts) }
+}
+
+// It has an outcome for each trial, in order.
+pub data Verdict { likely: List<Convention>, outcomes: List<Outcome> }
 
 // Takes the trials of all of one supplier's invoices.
 pub fn judge(trials: [Trial]) -> Verdict {
   claim every how: Convention { result.likely.has(how) == is_likely(trials, how) }
-  claim result.reasons.size == trials.size
-  claim every index, trial in trials { result.reasons[index] == reason_due(trials, trial) }
+  claim result.outcomes.size == trials.size
+  claim every index, trial in trials { is_outcome_due(result.outcomes[index], trials, trial) }
 
   // An invoice that no convention explains is always flagged as such.
   claim every index, trial in trials {
-    (result.reasons[index] == :unexplained)
+    (result.outcomes[index] is :flagged(:unexplained, _))
       == every how: Convention { not trial.is_reproduced_by(how) }
   }
 
   // No wrong invoice passes: each convention that's listed for the supplier reproduces it.
   claim every index, trial in trials {
-    if result.reasons[index] is none {
+    if result.outcomes[index] is not :flagged(_, _) {
       result.likely.size > 0 and every how in result.likely { trial.is_reproduced_by(how) }
     }
   }
 
   // Nobody is chased over an invoice that's right by every convention that's listed for them.
   claim every index, trial in trials {
-    if result.reasons[index] is not none and result.likely.size > 0 {
+    if result.outcomes[index] is :flagged(_, _) and result.likely.size > 0 {
       any how in result.likely { not trial.is_reproduced_by(how) }
     }
   }
 
-  claim result.warnings.size == trials.size
+  // A flag's evidence is about that invoice, and comes from its own supplier's likely conventions.
   claim every index, trial in trials {
-    result.warnings[index].is_empty() == not is_warning_due(trials, trial)
+    if result.outcomes[index] is :flagged(_, shown) {
+      shown == evidence.gather(trial, result.likely)
+    }
   }
 
   // A warning's amounts come from the prices of the first likely convention.
   claim every index, trial in trials {
     every how: Convention {
-      if result.reasons[index] is none and is_first_likely(trials, how) {
-        result.warnings[index] == large_differences(trial, how.prices)
+      if result.outcomes[index] is :warned(amounts) and is_first_likely(trials, how) {
+        amounts == large_differences(trial, how.prices)
       }
     }
   }
 
-  // No invoice is both flagged and warned of.
-  claim every index in 0..trials.size {
-    result.reasons[index] is none or result.warnings[index].is_empty()
-  }
-
   // An invoice only passes in silence if some likely prices put its total within 1.00.
   claim every index, trial in trials {
-    if result.reasons[index] is none and result.warnings[index].is_empty() {
+    if result.outcomes[index] is :clear {
       any how in result.likely { not has_large_rounding(trial, how.prices) }
     }
   }
 
   likely = likely_conventions(trials)
-  reasons = trials.map(trial => reason_to_flag(trial, likely))
-  warnings =
-    List.filled_by(trials.size, index => warning_for(trials[index], reasons[index], likely))
-  Verdict { likely, reasons, warnings }
+  outcomes = trials.map(trial => outcome_for(trial, likely))
+  prove every index, trial in trials { outcomes[index].reason() == reason_due(trials, trial) }
+  Verdict { likely, outcomes }
 }
