@@ -1,8 +1,8 @@
 // Measures how far an invoice is from its yardsticks, and decides what to do about it.
 import ./convention { Convention, Prices }
 import ./invoice { Cents, Figure, Money, Step }
+import ./large_rounding { prints_large_rounding, unrounded }
 import ./trial { Trial }
-import ./warning { has_large_rounding, unrounded }
 
 // The largest difference that the bookkeeper will write off.
 pub type Tolerance = Money where 0 <= it
@@ -74,7 +74,7 @@ fn overcharge(trial: Trial, how: Convention) -> Cents {
 // Whichever amounts the total row prints, being charged over 1.00 more or less than the unrounded
 // total counts as large rounding.
 pub proof fn large_overcharge_is_large_rounding(trial: Trial, prices: Prices) {
-  claim has_large_rounding(trial, prices)
+  claim prints_large_rounding(trial, prices)
     or -100 <= overcharge(trial, unrounded(prices)).units <= 100
 }
 

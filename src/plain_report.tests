@@ -135,24 +135,24 @@ fn unrounded(like: Int) -> Int {
 }
 
 // Takes amounts with how far each is from the unrounded one, and returns those to warn of.
-fn far_out(amounts: [(Printed, Int)]) -> List<(Printed, Int)> {
+fn large_rounding_in(amounts: [(Printed, Int)]) -> List<(Printed, Int)> {
   totals = amounts.filter(((printed, _)) => printed.step.part is :total)
-  far = totals.filter(((_, excess)) => excess.abs() > 100)
+  large = totals.filter(((_, excess)) => excess.abs() > 100)
   figures = totals.map(((printed, _)) => Text(printed.step.figure.name)).sorted()
-  is_sum_far = figures == ["net", "tax"] and totals.sum(((_, excess)) => excess).abs() > 100
-  if far.is_empty() and is_sum_far { totals } else { far }
+  is_sum_large = figures == ["net", "tax"] and totals.sum(((_, excess)) => excess).abs() > 100
+  if large.is_empty() and is_sum_large { totals } else { large }
 }
 
 // Returns nothing if its total is near the unrounded one.
 fn Worked.warning(self, first_likely: Int) -> List<Text> {
-  far = far_out(@working(unrounded(first_likely)))
-  if far.is_empty() { return [] }
+  large = large_rounding_in(@working(unrounded(first_likely)))
+  if large.is_empty() { return [] }
 
   lines: List<Text> = [
     "Invoice {@entry.number} passes, but rounding moves its total by more than 1.00.",
     "step row printed unrounded difference",
   ]
-  lines + far.map(((printed, excess)) => amount_row(printed, excess))
+  lines + large.map(((printed, excess)) => amount_row(printed, excess))
 }
 
 // `best` is how many of a supplier's invoices each of its likely conventions matches.
@@ -210,11 +210,11 @@ fn Worked.yardsticks(self, likely: [Int]) -> List<Int> {
   }
 
   exact = unrounded(usual[0])
-  moved = List.filled_by(@entry.printed.size, index => {
+  excesses = List.filled_by(@entry.printed.size, index => {
     (@entry.printed[index], @expected[usual[0]][index].units - @expected[exact][index].units)
   })
 
-  if far_out(moved).is_empty() { copy usual } else { usual + [exact] }
+  if large_rounding_in(excesses).is_empty() { copy usual } else { usual + [exact] }
 }
 
 fn Worked.overcharge(self, how: Int) -> Int {

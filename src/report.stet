@@ -4,10 +4,10 @@ import unicode
 import ./convention { Convention }
 import ./evidence { Evidence }
 import ./invoice { Cents, Supplier }
+import ./large_rounding
 import ./listing
 import ./trial { Difference, Trial, are_trials_of, try_invoices }
 import ./verdict { Outcome, Reason, is_outcome_due }
-import ./warning
 
 // One invoice's part of the report. Its text is empty if its outcome is clear.
 pub data Entry { outcome: Outcome, text: Text }
@@ -180,7 +180,7 @@ table headline(reason: Reason) -> Str {
   :disputed    => "is DISPUTED: only some of the likely conventions reproduce it."
 }
 
-const warning_headline = "passes, but rounding moves its total by more than {warning.limit}."
+const warning_headline = "passes, but rounding moves its total by more than {large_rounding.limit}."
 
 fn entry_for(number: Str, outcome: Outcome) -> Entry {
   claim result.outcome == outcome and is_text_for(result.text, number, outcome)

@@ -12,6 +12,10 @@ pub const by_line = Convention {
 
 pub const by_rate = Convention { ..by_line, tax_by: :rate }
 
+// The pins have an unrounded net of 10.00. This gives 100.00, and `unit_down` gives 0.00.
+pub const unit_up = Convention { ..by_line, amounts_by: :unit, rounding: :up }
+pub const unit_down = Convention { ..unit_up, rounding: :down }
+
 // Two lines of 2.13 at 20%. The tax is 0.84 by unit, 0.86 by line and 0.85 by rate.
 pub fn bolts(number: Str, amounts: [(Part, Figure, Money)]) -> Invoice {
   line = Line { quantity: "3", unit_price: "0.71", tax_rate: 20 }

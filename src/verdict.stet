@@ -2,8 +2,8 @@
 // warn of.
 import ./convention { Convention, is_listed_before }
 import ./evidence { Evidence }
+import ./large_rounding { prints_large_rounding }
 import ./trial { Difference, Trial }
-import ./warning { has_large_rounding, large_differences }
 
 pub spec fn reproduced(trials: [Trial], how: Convention) -> Int {
   trials.count(trial => trial.is_reproduced_by(how))
@@ -76,7 +76,7 @@ spec fn is_first_likely(trials: [Trial], how: Convention) -> Bool {
 spec fn is_warning_due(trials: [Trial], trial: Trial) -> Bool {
   opaque
   reason_due(trials, trial) is none and any how: Convention {
-    is_first_likely(trials, how) and has_large_rounding(trial, how.prices)
+    is_first_likely(trials, how) and prints_large_rounding(trial, how.prices)
   }
 }
 
@@ -108,7 +108,7 @@ fn outcome_for(trial: Trial, likely: [Convention]) -> Outcome {
 
   first = likely.min_by(how => how.sort_key())
     else panic("an invoice only passes if some convention is likely")
-  amounts = large_differences(trial, first.prices)
+  amounts = large_rounding.printed_differences(trial, first.prices)
   if amounts.is_empty() { :clear } else { :warned(amounts) }
 }
 
@@ -152,7 +152,7 @@ pub fn judge(trials: [Trial]) -> Verdict {
   claim every index, trial in trials {
     every how: Convention {
       if result.outcomes[index] is :warned(amounts) and is_first_likely(trials, how) {
-        amounts == large_differences(trial, how.prices)
+        amounts == large_rounding.printed_differences(trial, how.prices)
       }
     }
   }
@@ -160,7 +160,7 @@ pub fn judge(trials: [Trial]) -> Verdict {
   // An invoice only passes in silence if some likely prices put its total within 1.00.
   claim every index, trial in trials {
     if result.outcomes[index] is :clear {
-      any how in result.likely { not has_large_rounding(trial, how.prices) }
+      any how in result.likely { not prints_large_rounding(trial, how.prices) }
     }
   }
 

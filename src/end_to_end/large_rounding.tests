@@ -87,7 +87,7 @@ test "a warning's unrounded amounts have the supplier's prices" with scenarios {
   expect_report(rows, expected, exit_code: 0)
 }
 
-test "heavy rounding is also measured against the unrounded amounts" with scenarios {
+test "large rounding is also measured against the unrounded amounts" with scenarios {
   rows = """
     Pins,1,line,10000,0.001,,,0,100,,
     Pins,1,total,,,,,,100,,100
@@ -145,7 +145,7 @@ test "with no gross, a warning goes by the net and the tax together" with scenar
   expect_report(no_gross, expected, exit_code: 0)
 }
 
-test "with no gross, heavy rounding goes by the net and the tax together" with scenarios {
+test "with no gross, the triage's yardsticks go by the net and the tax together" with scenarios {
   expected = """
     check,Acme,2,WARNING,total tax,5,0.00,1.08,0.00,2.07,4
     check,Acme,1,WARNING,total net,3,0.00,0.98,0.00,1.88,4

@@ -1,58 +1,0 @@
-import ./invoice { Part }
-import ./samples { bolts }
-
-// Unrounded, the bolts have a net of 4.26, a tax of 0.85 and a gross of 5.11.
-test "a total is only far out if it's more than 1.00 from the unrounded one, either way" {
-  cases: List<(Money, Money, List<Cents>)> = [
-    (5.26, 0.85, []),
-    (5.26, 0.86, [1.00, 0.01]),
-    (5.27, 0.86, [1.01]),
-    (3.26, 0.86, []),
-    (3.25, 0.86, [-1.01]),
-  ]
-  (net, tax, excesses) = each(cases)
-  trial = Trial.run(bolts("1", [(:total, :net, net), (:total, :tax, tax)]))
-  expect large_differences(trial, :net).map(difference => difference.excess()) == excesses
-}
-
-test "with no gross, the net and the tax are both listed if only their sum is far out" {
-  cases: List<(Int, Int, List<Int>)> = [
-    (50, 50, []),
-    (50, 51, [50, 51]),
-    (100, 1, [100, 1]),
-    (100, -100, []),
-    (101, 50, [101]),
-    (-50, 101, [101]),
-    (101, -101, [101, -101]),
-  ]
-  (in_net, in_tax, listed) = each(cases)
-  sign = each(1, -1)
-  (net, tax) = (Money.units(426 + sign * in_net), Money.units(85 + sign * in_tax))
-  trial =
-    Trial.run(bolts("1", [(:subtotal, :gross, 5.11), (:total, :net, net), (:total, :tax, tax)]))
-  expect large_differences(trial, :net).map(difference => sign * difference.excess().units)
-    == listed
-}
-
-test "a printed gross takes the place of the net plus the tax" {
-  trial = Trial.run(bolts("1", [(:total, :net, 5), (:total, :tax, 1.50), (:total, :gross, 5.11)]))
-  expect large_differences(trial, :net).is_empty()
-}
-
-test "only the total row counts" {
-  part = each(Part.line(0), Part.subtotal, Part.rate(20))
-  trial = Trial.run(bolts("1", [(part, :net, 9), (:total, :net, 4.26)]))
-  expect large_differences(trial, :net).is_empty()
-}
-
-test "the prices give the unrounded amounts and their order" {
-  var wrong = bolts("1", [(:total, :net, 9), (:total, :tax, 9), (:total, :gross, 9)])
-  for edit printed in wrong.printed { printed.row = 2 }
-  (prices, expected) = each(
-    (Prices.net, "4.26 0.85 5.11"),
-    (Prices.gross_tax_first, "4.26 0.71 3.55"),
-    (Prices.gross_net_first, "4.26 3.55 0.71"),
-  )
-  found = large_differences(Trial.run(wrong), prices)
-  expect found.map(difference => "{difference.expected}").join(" ") == expected
-}
