@@ -9,6 +9,7 @@ import system
 import ./books
 import ./invoice { Cents, Supplier }
 import ./measure { Tolerance }
+import ./numbers
 import ./report
 import ./sheet
 import ./triage
@@ -31,7 +32,7 @@ fn read_tolerance(typed: Str?) -> Tolerance {
   }
 
   text = typed else return 0.05
-  if sheet.parse_money(text) is some(amount) and amount >= 0 { return amount }
+  if numbers.parse_money(text) is some(amount) and amount >= 0 { return amount }
   fail Failure {
     message: "the tolerance is \"{text}\", but has to be 0 or more in whole cents, such as 0.05, "
       + "with up to 15 digits before the point",
