@@ -1,5 +1,5 @@
 // Puts the spreadsheet's rows together as each supplier's invoices.
-import unicode
+import ./grouping { grouped }
 import ./invoice { Discount, Figure, Invoice, Line, Money, Part, Printed, Step, Supplier, Terms }
 import ./sheet { Column, Row }
 
@@ -55,64 +55,6 @@ fn read_supplier(rows: [Row]) -> Supplier {
   claim if succeeds { is_supplier_of(result, rows) }
 
   Supplier { name: rows[0].cells[:supplier], invoices: grouped(rows, :invoice).map(read_invoice) }
-}
-
-// Case, accents and zero-width spaces don't count, and any run of white space is one space.
-fn name_key(name: Str) -> Text {
-  // Case is folded first, since the capital of the accent U+0345 is a letter: ᾳ becomes ΑΙ.
-  folded = unicode.nfd(unicode.name_key(name))
-  var plain = ""
-  for character in folded.chars {
-    match character {
-      '\u{300}'..='\u{36f}' | '\u{200b}' => {}
-      'ı' => plain.push('i')
-      '‘' | '’' => plain.push('\'')
-      else => plain.push_char(character)
-    }
-  }
-
-  // Dropping a character can leave the marks around it out of their normal order.
-  unicode.nfd(unicode.words(plain).join(" "))
-}
-
-fn name_key_in(row: Row, column: Column) -> Text? {
-  claim result == row.cells.get(column).map(name => name_key(name))
-
-  name_key(try row.cells.get(column))
-}
-
-// Returns the rows for each name in this column, however it's spelled. No group is empty.
-fn grouped(rows: [Row], column: Column) -> List<List<Row>> {
-  claim succeeds == every row in rows { row.cells.has(column) }
-
-  // A group is all of the rows that have its name, in order.
-  claim if succeeds {
-    every group in result {
-      group.size > 0
-        and identical(
-          group,
-          rows.filter(row => name_key_in(row, column) == name_key_in(group[0], column)),
-        )
-    }
-  }
-
-  // Every row is in a group, and no name has two.
-  claim if succeeds {
-    every row in rows {
-      any group in result { name_key_in(group[0], column) == name_key_in(row, column) }
-    }
-  }
-
-  claim if succeeds {
-    every later in 0..result.size {
-      every earlier in 0..later {
-        name_key_in(result[earlier][0], column) != name_key_in(result[later][0], column)
-      }
-    }
-  }
-
-  if rows.first_where(row => not row.cells.has(column)) is some(row) { fail row.missing(column) }
-  rows.group_by(row => name_key_in(row, column)).values()
 }
 
 spec fn is_kind(row: Row, kind: Kind) -> Bool {
