@@ -1,3 +1,4 @@
+import ./invoice { Line, Printed, Step, Terms }
 import ./sheet { Mistake }
 import ./spreadsheets
 
