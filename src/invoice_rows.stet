@@ -56,13 +56,17 @@ pub fn read_invoice(rows: [Row]) -> Invoice {
     }
 
     kind = kind_of(row)
-    part = add_terms(edit terms, row, kind)
+    Role { part, figures } = add_terms(edit terms, row, kind)
     if parts.has(part) {
       fail row.mistake("this invoice already has this {kind.name} row")
     }
 
     parts.add(part)
-    printed.append(printed_in(row, part))
+    prove are_figures_to_check(figures, row)
+    amounts = printed_in(row, part, figures)
+    prove is_part_for(part, row, line_rows(rows[..index]).size)
+    prove every amount in amounts { comes_from(amount, rows[..index + 1], index) }
+    printed.append(amounts)
   }
 
   number = rows[0].cells[:invoice]
@@ -97,13 +101,17 @@ fn kind_of(row: Row) -> Kind {
   kind
 }
 
-// Adds what this row says to the terms, and returns the part of the invoice that it is.
-fn add_terms(edit terms: Terms, row: Row, kind: Kind) -> Part {
+// The part of the invoice that a row is, and the figures in it that are printed amounts to check.
+data Role { part: Part, figures: List<Figure> = [:discount, :net, :tax, :gross] }
+
+// Adds what this row says to the terms.
+fn add_terms(edit terms: Terms, row: Row, kind: Kind) -> Role {
   match kind {
     :line => {
       index = terms.lines.size
-      terms.lines.push(line_in(row))
-      :line(index)
+      (line, figures) = line_in(row)
+      terms.lines.push(line)
+      Role { part: :line(index), figures }
     }
     :discount => {
       terms.discount_percent = row.discount_percent() else fail row.mistake(
@@ -111,21 +119,15 @@ fn add_terms(edit terms: Terms, row: Row, kind: Kind) -> Part {
       )
 
       terms.lines_above_discount = terms.lines.size
-      :discount
+      Role { part: :discount }
     }
-    :rate => :rate(row.tax_rate() else fail row.missing(:tax_rate))
+    :rate => Role { part: :rate(row.tax_rate() else fail row.missing(:tax_rate)) }
     :subtotal => {
       terms.lines_above_subtotal = terms.lines.size
-      :subtotal
+      Role { part: :subtotal }
     }
-    :total => :total
+    :total => Role { part: :total }
   }
-}
-
-// A line's discount_amount is a fixed discount, unless it's beside a percentage above zero. Then
-// it's an amount to check.
-fn has_fixed_discount(row: Row) -> Bool {
-  row.cells.has(:discount_amount) and (row.discount_percent() else 0) == 0
 }
 
 fn without_sign(amount: Money) -> Discount {
@@ -134,27 +136,32 @@ fn without_sign(amount: Money) -> Discount {
   amount.abs()
 }
 
-fn line_in(row: Row) -> Line {
-  claim if succeeds { is_line_in(result, row) }
+// Returns the line, and the figures to check on it. Beside a percentage above zero, its
+// discount_amount is one of those. Otherwise it's a fixed discount, and so is part of the line.
+fn line_in(row: Row) -> (Line, List<Figure>) {
+  claim if succeeds { is_line_in(result.0, row) }
 
   discount_amount = without_sign(row.money_in(:discount_amount) else 0)
-  Line {
+  line = Line {
     quantity: row.number_in(:quantity) else fail row.missing(:quantity),
     unit_price: row.number_in(:unit_price) else fail row.missing(:unit_price),
     tax_rate: row.tax_rate() else fail row.missing(:tax_rate),
     discount_percent: row.discount_percent() else 0,
-    fixed_discount: if has_fixed_discount(row) { discount_amount } else { 0 },
   }
+
+  if line.discount_percent > 0 { return (line, [:discount, :net, :tax, :gross]) }
+  (Line { ..line, fixed_discount: discount_amount }, [:net, :tax, :gross])
 }
 
-fn printed_in(row: Row, part: Part) -> List<Printed> {
-  proved require (part is :line(_)) == is_kind(row, :line)
-  claim if succeeds { result.size == amount_count(row) }
-  claim if succeeds {
+// Returns the amounts that the row has for these figures.
+fn printed_in(row: Row, part: Part, figures: [Figure]) -> List<Printed> {
+  spec is_due = are_figures_to_check(figures, row)
+  claim if succeeds and is_due { result.size == amount_count(row) }
+  claim if succeeds and is_due {
     every amount in result { amount.step.part == part and is_amount_in(amount, row) }
   }
 
-  claim if succeeds {
+  claim if succeeds and is_due {
     every figure: Figure {
       if prints(row, figure) {
         any amount in result { amount.step.figure == figure }
@@ -163,8 +170,14 @@ fn printed_in(row: Row, part: Part) -> List<Printed> {
   }
 
   var printed = List<Printed>()
-  for figure in Figure.all {
-    if figure is :discount and part is :line(_) and has_fixed_discount(row) { continue }
+  for index, figure in figures {
+    invariant printed.size == figures[..index].count(done => row.cells.has(column_for(done)))
+    invariant every done in figures[..index] {
+      if row.cells.has(column_for(done)) {
+        any amount in printed { amount.step.figure == done }
+      }
+    }
+
     if row.money_in(column_for(figure)) is some(typed) {
       amount: Money = if figure is :discount { without_sign(typed) } else { typed }
       printed.push(Printed { step: Step { part, figure }, amount, row: row.number })

@@ -15,6 +15,11 @@ spec fn prints(row: Row, figure: Figure) -> Bool {
     and (figure != :discount or not is_kind(row, :line) or has_percentage_off(row))
 }
 
+spec fn are_figures_to_check(figures: [Figure], row: Row) -> Bool {
+  if is_kind(row, :line) and not has_percentage_off(row) { return figures == [:net, :tax, :gross] }
+  figures == [:discount, :net, :tax, :gross]
+}
+
 spec fn unsigned_cents(amount: Money) -> Int { max(amount.units, -amount.units) }
 
 // This is one of the row's printed amounts, as it was typed, except that a discount has no sign.
