@@ -1,12 +1,12 @@
 import ./invoice { Line, Printed, Step, Terms }
+import ./samples { with_headings }
 import ./sheet { Mistake }
 import ./spreadsheets
 
-const headings = "supplier,invoice,kind,quantity,unit_price,discount_percent,discount_amount,tax_rate,net,tax,gross"
 const a_line = "Acme,1,line,1,5,,,20,,,"
 const a_total = "Acme,1,total,,,,,,,,6"
 
-fn read_rows(rows: [Str]) -> List<Supplier> { read("{headings}\n{rows.join("\n")}") }
+fn read_rows(rows: [Str]) -> List<Supplier> { read(with_headings(rows.join("\n"))) }
 
 const every_kind: List<Text> = [
   "Acme,1,line,3,0.335,10,0.10,20,0.90,0.18,1.08",
@@ -109,7 +109,7 @@ test "an invoice with nothing to check is refused" {
 }
 
 test "damaged input is read or refused, without a panic" (position: u16, new_byte: Ascii?) {
-  var input = copy "{headings}\n{every_kind.join("\n")}".bytes
+  var input = with_headings(every_kind.join("\n")).into_bytes()
   index = Int(position) % input.size
   if new_byte is some(byte) { input[index] = byte } else { input.truncate(index) }
   _ = read(input.utf8_lossy()) catch _ { return }

@@ -2,6 +2,7 @@
 // compare one invoice with another, so they don't repeat Python's formulas.
 import ./books
 import ./invoice { Money }
+import ./samples { with_headings }
 import ./trial { Trial }
 
 type Quantity = Int where -20 <= it <= 20
@@ -18,9 +19,6 @@ table Rate | percent: Int {
 data Item { quantity: Quantity, price: Mills, rate: Rate }
 type Items = List<Item> where 1 <= it.size <= 3
 
-const headings = "supplier,invoice,kind,quantity,unit_price,discount_percent,discount_amount,"
-  + "tax_rate,net,tax,gross\n"
-
 // The amounts in these rows only say which ones to work out.
 const subtotal = "A,1,subtotal,,,,,,0,0,0\n"
 const total = "A,1,total,,,,,,0,0,0\n"
@@ -36,7 +34,7 @@ fn lines(items: [Item]) -> Text {
     .join("")
 }
 
-fn tried(rows: Str) -> Trial { Trial.run(books.read("{headings}{rows}")[0].invoices[0]) }
+fn tried(rows: Str) -> Trial { Trial.run(books.read(with_headings(rows))[0].invoices[0]) }
 
 // Returns what each convention expects in the rows above the total.
 fn above_total(rows: Str) -> List<List<Money>> {

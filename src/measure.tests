@@ -10,7 +10,7 @@ test "the gap is the largest difference on any row, ignoring its sign" {
     (2.18, 0.81, 0.05),
   ]
   (line_net, total_tax, expected) = each(cases)
-  trial = Trial.run(bolts("1", [(:line(0), :net, line_net), (:total, :tax, total_tax)]))
+  trial = Trial.run(bolts([(:line(0), :net, line_net), (:total, :tax, total_tax)]))
   expect gap(trial, by_line) == expected
 }
 
@@ -23,12 +23,12 @@ test "the overcharge is in the total's gross, or else in its net and tax togethe
     ([(:rate(20), :net, 9), (:total, :tax, 0.83)], -0.03),
   ]
   (amounts, expected) = each(cases)
-  expect overcharge(Trial.run(bolts("1", amounts)), by_line) == expected
+  expect overcharge(Trial.run(bolts(amounts)), by_line) == expected
 }
 
 test "a gap and an overcharge may be larger than any amount" {
   most: Money = 999_999_999_999_999.99
-  trial = Trial.run(bolts("1", [(:total, :net, -most), (:total, :tax, -most)]))
+  trial = Trial.run(bolts([(:total, :net, -most), (:total, :tax, -most)]))
   expect gap(trial, by_line) == 1_000_000_000_000_004.25
   expect overcharge(trial, by_line) == -2_000_000_000_000_005.10
 }

@@ -6,7 +6,7 @@ import ./samples { bolts, pins }
 fn supplier(name: Str, taxes: [Money]) -> Supplier {
   var invoices = List<Invoice>()
   for index, tax in taxes {
-    invoices.push(bolts("{index + 1}", [(:total, :net, 4.26), (:total, :tax, tax)]))
+    invoices.push(bolts([(:total, :net, 4.26), (:total, :tax, tax)], number: "{index + 1}"))
   }
 
   Supplier { name, invoices }
@@ -23,7 +23,7 @@ test "rows go by action and then by the largest gap, and ties keep the report's 
 }
 
 test "a query comes before a check that has a larger gap" {
-  suppliers = [Supplier { name: "A", invoices: [pins(:net, 100).invoice] }, supplier("B", [1])]
+  suppliers = [Supplier { name: "A", invoices: [pins(:net, 100)] }, supplier("B", [1])]
   expect sort_out(suppliers, 0.05).rows
       .map(row => (row.assessment.action, row.assessment.gap, row.evidence))
     == [
@@ -38,7 +38,7 @@ test "the tolerance changes the action, and never the flag or the warning" {
     (Tolerance(23), [Action.check, :check, :ok, :ok]),
     (Tolerance(90), [Action.harmless, :harmless, :ok, :ok]),
   )
-  invoices = [pins(:net, 100).invoice, pins(:net, 77).invoice]
+  invoices = [pins(:net, 100), pins(:net, 77)]
   rows = sort_out([Supplier { name: "A", invoices }, supplier("B", [0.86, 0.86])], tolerance).rows
   expect rows.map(row => row.assessment.action) == actions
   expect rows.any(row => {

@@ -1,7 +1,7 @@
-import ./samples { bolts, by_line, by_rate }
+import ./samples { bolts, bolts_with_total_row, by_line, by_rate }
 
 test "one cent in any one amount spoils a match" {
-  right = bolts("1", [(:line(1), :net, 2.13), (:total, :tax, 0.86), (:total, :gross, 5.12)])
+  right = bolts([(:line(1), :net, 2.13), (:total, :tax, 0.86), (:total, :gross, 5.12)])
   expect Trial.run(right).matches(by_line) and not Trial.run(right).matches(by_rate)
 
   var wrong = right
@@ -10,7 +10,7 @@ test "one cent in any one amount spoils a match" {
 }
 
 test "differences are in the order of the working, whatever the order of the rows" {
-  trial = Trial.run(bolts("1", [
+  trial = Trial.run(bolts([
     (:total, :gross, 9),
     (:total, :net, 4.26),
     (:rate(20), :tax, 9),
@@ -22,8 +22,7 @@ test "differences are in the order of the working, whatever the order of the row
 }
 
 test "within a row, the working starts from the figure that the prices give" {
-  var wrong = bolts("1", [(:total, :net, 9), (:total, :tax, 9), (:total, :gross, 9)])
-  for edit printed in wrong.printed { printed.row = 2 }
+  wrong = bolts_with_total_row(9, 9, 9)
   (prices, order) = each(
     (Prices.net, "net tax gross"),
     (Prices.gross_tax_first, "gross tax net"),
@@ -36,5 +35,5 @@ test "within a row, the working starts from the figure that the prices give" {
 test "an answer from Python that lacks a convention or an amount is refused" {
   (conventions, amounts) = each((299, 1), (301, 1), (300, 0), (300, 2))
   Arithmetic.recompute.answer_next(List.filled(conventions, List.filled(amounts, Money(0))))
-  expect Trial.run(bolts("1", [(:total, :net, 0)])) fails WrongAnswer {}
+  expect Trial.run(bolts([(:total, :net, 0)])) fails WrongAnswer {}
 }

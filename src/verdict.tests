@@ -1,9 +1,11 @@
-import ./invoice { Money }
+import ./invoice { Invoice, Money }
 import ./samples { bolts, by_line, by_rate, pins }
+
+fn judge_invoices(invoices: [Invoice]) -> Verdict { judge(invoices.map(entry => Trial.run(entry))) }
 
 // Each invoice prints a net of 4.26 and one of these taxes.
 fn judge_taxes(taxes: [Money]) -> Verdict {
-  judge(taxes.map(tax => Trial.run(bolts("1", [(:total, :net, 4.26), (:total, :tax, tax)]))))
+  judge_invoices(taxes.map(tax => bolts([(:total, :net, 4.26), (:total, :tax, tax)])))
 }
 
 fn Verdict.reasons(self) -> List<Reason?> { @outcomes.map(outcome => outcome.reason()) }
@@ -41,16 +43,16 @@ test "a supplier with nothing explained has no likely convention" {
 }
 
 test "large rounding gets a warning, unless the invoice is flagged" {
-  verdict = judge([pins(:net, 100), pins(:net, 100), pins(:net, 0), pins(:net, 77)])
+  verdict = judge_invoices([pins(:net, 100), pins(:net, 100), pins(:net, 0), pins(:net, 77)])
   expect verdict.reasons() == [none, none, :breaks, :unexplained]
   expect verdict.warnings() == [[10], [10], [], []]
-  expect judge([pins(:net, 100), pins(:net, 0)]).reasons() == [:disputed, :disputed]
+  expect judge_invoices([pins(:net, 100), pins(:net, 0)]).reasons() == [:disputed, :disputed]
 }
 
 test "the unrounded amount has the prices of the first likely convention" {
   // Any prices give a gross of 0.00 if the unit price is rounded down. Net prices come first.
-  expect judge([pins(:gross, 0)]).warnings() == [[12]]
+  expect judge_invoices([pins(:gross, 0)]).warnings() == [[12]]
 
   // Only gross prices give this net.
-  expect judge([pins(:net, 83.33)]).warnings() == [[8.33]]
+  expect judge_invoices([pins(:net, 83.33)]).warnings() == [[8.33]]
 }
