@@ -1,43 +1,15 @@
 // What a discount has to do to an invoice. These tests don't repeat Python's formulas.
 import ./arithmetic { Arithmetic }
-import ./invoice { DiscountPercent, Figure, Line, Money, Part, Percent, Step, Terms }
 import ./convention { Convention }
+import ./generated { Item, Items, Rate, WholePercent }
+import ./invoice { DiscountPercent, Figure, Part, Step, Terms }
 
 const all_conventions = convention.all()
 
-type Quantity = Int where 1 <= it <= 20
-type Mills = Int where 1 <= it <= 20_000
-type WholePercent = Int where 0 <= it <= 100
-type ThreePlaces = Decimal(3)
-
-table Rate | percent: Percent {
-  exempt   | 0
-  reduced  | 5
-  standard | 20
-}
-
-// No item is free, so each is either a charge or a credit.
-data Item {
-  quantity: Quantity,
-  price: Mills,
-  is_returned: Bool,
-  is_refund: Bool,
-  rate: Rate,
-  percent_off: WholePercent,
-  cents_off: u8,
-}
-
-type Items = List<Item> where 1 <= it.size <= 4
-
-fn Item.line(self) -> Line {
-  Line {
-    quantity: "{if @is_returned { -@quantity } else { @quantity }}",
-    unit_price: "{ThreePlaces.units(if @is_refund { -@price } else { @price })}",
-    tax_rate: @rate.percent,
-    discount_percent: DiscountPercent(@percent_off),
-    fixed_discount: Money.units(@cents_off),
-  }
-}
+// A fixed discount is taken off a free item even on a credit note, so a test of its
+// direction needs each item to be either a charge or a credit.
+type PricedItem = Item where it.quantity != 0 and it.price != 0
+type PricedItems = List<PricedItem> where 1 <= it.size <= 4
 
 fn terms_of(items: [Item], percent_off: WholePercent = 0) -> Terms {
   Terms { lines: items.map(item => item.line()), discount_percent: DiscountPercent(percent_off) }
@@ -53,13 +25,13 @@ fn cents(
 }
 
 test "a credit note undoes its invoice, and shows the same discounts" (
-  items: Items,
+  items: PricedItems,
   percent_off: WholePercent,
 ) {
   set_time_limit(120s)
   parts = List.filled_by(items.size, index => Part.line(index)) + [Part.discount, Part.total]
   steps = parts.flat_map(part => Figure.all.map(figure => Step { part, figure }))
-  returned = items.map(item => Item { ..item, is_returned: not item.is_returned })
+  returned = items.map(item => Item { ..item, quantity: -item.quantity })
   credited = cents(terms_of(returned, percent_off), steps)
   for how, charged in cents(terms_of(items, percent_off), steps) {
     for index, step in steps {
@@ -72,11 +44,12 @@ test "a credit note undoes its invoice, and shows the same discounts" (
   }
 }
 
-test "a fixed discount makes a charge or a credit smaller by just that much" (item: Item) {
+test "a fixed discount makes a charge or a credit smaller by just that much" (item: PricedItem) {
   // The price is in whole cents and has no tax, so nothing is rounded.
-  plain = Item { ..item, price: item.price.round_up(10), rate: :exempt, percent_off: 0 }
-  left = plain.quantity * plain.price / 10 - plain.cents_off
-  expected = if item.is_returned == item.is_refund { left } else { -left }
+  price = item.price.abs().round_up(10) * item.price.sign()
+  plain = Item { ..item, price, rate: :exempt, percent_off: 0 }
+  full = plain.quantity * price / 10
+  expected = (full.abs() - plain.cents_off) * full.sign()
   for amounts in cents(terms_of([plain]), [Step { part: :total, figure: :gross }]) {
     expect amounts == [expected]
   }

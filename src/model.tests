@@ -3,6 +3,7 @@ import big { Integer }
 import random { Rng }
 import ./arithmetic { Arithmetic }
 import ./convention { Convention }
+import ./generated { Item, Items, Rate, WholePercent }
 import ./invoice { DiscountPercent, Figure, Line, Money, Part, Percent, Step, Terms }
 
 // An exact number of cents, units or anything else. The denominator is positive.
@@ -242,30 +243,11 @@ fn expect_agreement(terms: Terms, rates: [Percent], conventions: [Convention]) {
   }
 }
 
-table Rate | percent: Percent {
-  exempt   | 0
-  reduced  | 5
-  standard | 20
-  high     | 25
-}
-
-type Tenths = Int where -99 <= it <= 99
-type Mills = Int where -20_000 <= it <= 20_000
-type WholePercent = Int where 0 <= it <= 100
-data Item { quantity: Tenths, price: Mills, rate: Rate, percent_off: WholePercent, cents_off: u8 }
-type Items = List<Item> where 1 <= it.size <= 4
-
 type OnePlace = Decimal(1)
-type ThreePlaces = Decimal(3)
 
-fn Item.line(self) -> Line {
-  Line {
-    quantity: "{OnePlace.units(@quantity)}",
-    unit_price: "{ThreePlaces.units(@price)}",
-    tax_rate: @rate.percent,
-    discount_percent: DiscountPercent(@percent_off),
-    fixed_discount: Money.units(@cents_off),
-  }
+// The quantity is taken as tenths, so that even a price in whole cents needs rounding.
+fn line_in_tenths(item: Item) -> Line {
+  Line { ..item.line(), quantity: "{OnePlace.units(item.quantity)}" }
 }
 
 // Round numbers often land on half a cent, where the ways of rounding differ.
@@ -277,7 +259,7 @@ test "Python agrees with the model at every step" (
 ) {
   set_time_limit(120s)
   terms = Terms {
-    lines: items.map(item => item.line()),
+    lines: items.map(line_in_tenths),
     discount_percent: DiscountPercent(percent_off),
     lines_above_subtotal: Int(subtotal_place) % (items.size + 1),
     lines_above_discount: Int(discount_place) % (items.size + 1),

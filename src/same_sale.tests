@@ -2,17 +2,19 @@
 // two, so they check how a gross price is split without repeating Python's formula for that.
 import ./arithmetic { Arithmetic }
 import ./convention { Convention, Prices, Rounding, TaxBy }
+import ./generated { Mills, Quantity }
 import ./invoice { Figure, Line, Money, Part, Percent, Step, Terms }
 
-type Quantity = Int where -20 <= it <= 20
-type Mills = Int where 0 <= it <= 20_000
-type WholePercent = Int where 0 <= it <= 30
-data Item { quantity: Quantity, net_price: Mills, rate: WholePercent }
-type Sale = List<Item> where 1 <= it.size <= 4
+// Unlike a generated.Item, these goods have no discount, since a fixed one would mean something
+// else in each kind of price. They have many more rates, since each rate splits a gross
+// differently.
+data Goods { quantity: Quantity, net_price: Mills, rate: TaxPercent }
+type TaxPercent = Int where 0 <= it <= 30
+type Sale = List<Goods> where 1 <= it.size <= 4
 
 type FivePlaces = Decimal(5)
 
-fn Item.line(self, prices: Prices) -> Line {
+fn Goods.line(self, prices: Prices) -> Line {
   percent_of_net = if prices is :net { 100 } else { 100 + @rate }
   Line {
     quantity: "{@quantity}",
@@ -63,6 +65,6 @@ test "a net that's rounded first is the same however the prices are quoted" (sal
   expect_same_net(sale, [:invoice, :display])
   for item in sale {
     expect_same_net([item], [:line])
-    expect_same_net([Item { ..item, quantity: 1 }], [:unit])
+    expect_same_net([Goods { ..item, quantity: 1 }], [:unit])
   }
 }

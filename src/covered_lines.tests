@@ -1,23 +1,13 @@
 // Which lines a subtotal or a discount covers. These tests start from the spreadsheet's text, and
 // compare one invoice with another, so they don't repeat Python's formulas.
 import ./books
-import ./invoice { Money }
+import ./generated { Item, Rate, WholePercent }
+import ./invoice { Line, Money }
 import ./samples { with_headings }
 import ./trial { Trial }
 
-type Quantity = Int where -20 <= it <= 20
-type Mills = Int where 1 <= it <= 20_000
-type WholePercent = Int where 0 <= it <= 100
-type ThreePlaces = Decimal(3)
-
-table Rate | percent: Int {
-  exempt   | 0
-  reduced  | 5
-  standard | 20
-}
-
-data Item { quantity: Quantity, price: Mills, rate: Rate }
-type Items = List<Item> where 1 <= it.size <= 3
+// These tests each try several invoices under every convention, so their lists are shorter.
+type FewItems = List<Item> where 1 <= it.size <= 3
 
 // The amounts in these rows only say which ones to work out.
 const subtotal = "A,1,subtotal,,,,,,0,0,0\n"
@@ -26,13 +16,14 @@ const summary = Rate.all.map(rate => "A,1,rate,,,,,{rate.percent},0,0,0\n").join
 
 fn discount(percent: WholePercent) -> Text { "A,1,discount,,,{percent},0,,,,\n" }
 
-fn lines(items: [Item]) -> Text {
-  items
-    .map(item => {
-      "A,1,line,{item.quantity},{ThreePlaces.units(item.price)},,,{item.rate.percent},,,\n"
-    })
-    .join("")
+// In a spreadsheet, a line can only have a fixed discount if it has no percentage off.
+fn line_row(item: Item) -> Text {
+  Line { quantity, unit_price, tax_rate, discount_percent, fixed_discount } = item.line()
+  off = if discount_percent > 0 { "{discount_percent}," } else { ",{fixed_discount}" }
+  "A,1,line,{quantity},{unit_price},{off},{tax_rate},,,\n"
 }
+
+fn lines(items: [Item]) -> Text { items.map(line_row).join("") }
 
 fn tried(rows: Str) -> Trial { Trial.run(books.read(with_headings(rows))[0].invoices[0]) }
 
@@ -42,8 +33,8 @@ fn above_total(rows: Str) -> List<List<Money>> {
 }
 
 test "lines below a subtotal or a discount never change it" (
-  above: Items,
-  below: Items,
+  above: FewItems,
+  below: FewItems,
   percent: WholePercent,
 ) {
   set_time_limit(120s)
@@ -52,7 +43,7 @@ test "lines below a subtotal or a discount never change it" (
 }
 
 test "a subtotal or a discount with no line above it covers them all" (
-  items: Items,
+  items: FewItems,
   percent: WholePercent,
 ) {
   set_time_limit(120s)
@@ -61,8 +52,8 @@ test "a subtotal or a discount with no line above it covers them all" (
 }
 
 test "lines below a discount are charged in full, wherever the rates and the total are" (
-  above: Items,
-  below: Items,
+  above: FewItems,
+  below: FewItems,
   percent: WholePercent,
 ) {
   set_time_limit(120s)
