@@ -1,4 +1,4 @@
-// Builds an invoice from its rows. The terms that the claims use are in invoice_rows_spec.stet.
+// Builds an invoice from its rows. The spec functions for its claims are in invoice_rows_spec.stet.
 part invoice_rows_spec
 
 import ./invoice { Discount, Figure, Invoice, Line, Money, Part, Printed, Step, Terms }

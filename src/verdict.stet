@@ -36,7 +36,7 @@ pub type Reason =
   | disputed     // Some of the likely conventions match it, and others don't.
 
 // Why one of a supplier's invoices has to be flagged, or none if it has to pass.
-pub spec fn reason_due(trials: [Trial], trial: Trial) -> Reason? {
+spec fn reason_due(trials: [Trial], trial: Trial) -> Reason? {
   opaque
   if every how: Convention { not trial.is_reproduced_by(how) } { return :unexplained }
   if every how: Convention { not is_likely(trials, how) or trial.is_reproduced_by(how) } {
